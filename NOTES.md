@@ -1,0 +1,20 @@
+# Notes
+
+## Open questions
+- **Who may sign in?** The spec doesn't say how learners prove who they are. The package believes
+  the name that it's given, so passwords are the job of the program that imports it.
+- **How does the scrubber know that a block is about to be overwritten?** The spec doesn't say.
+  Here the program announces a write before it makes it. New data also goes to blocks that hold
+  remnants first, announced or not.
+- **Should live files be hidden from someone who has the raw device?** The spec only speaks of
+  deleted ones, so nothing is encrypted.
+
+## Rules that must always hold
+1. When I make a file longer, the new part is all zeros.
+2. Once I've signed out, no name or content that I deleted is anywhere on the device.
+3. I'm never given a block that still holds what someone else wrote.
+4. Nobody else can list, read or change my files.
+5. What I keep reads back as I wrote it, whatever is scrubbed, and a refused call changes nothing.
+6. Scrubbing only writes to a block that holds remnants, writes it once, and skips it if it's about
+   to be overwritten anyway.
+7. The audit doesn't pass a device that kept the marked text.
