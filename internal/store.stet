@@ -1,0 +1,135 @@
+// Owns the device, and keeps track of its data blocks: which are free, and which hold remnants.
+//
+// A block's contents are its first `used` bytes, and a free block has none. Nothing after them can
+// be read from here, and every write of the block replaces what's after them with zeros.
+
+import ../device { Device, block_size }
+import ./number_set { NumberSet }
+
+// A position in a block, or a number of its bytes.
+pub type Offset = Int where 0 <= it <= block_size
+
+// `written` is where the block's last nonzero byte ends on the device.
+type Fill { used: u16, written: u16 } where used <= block_size and written <= block_size
+
+fn Fill.has_remnants(self) -> Bool { @written > @used }
+
+pub type Store {
+  pub readonly device: Device,
+  // The blocks before this one hold the tables, and their fills aren't used.
+  pub readonly first_block: Size,
+  fills: List<Fill>,
+  // Free blocks that hold only zeros.
+  pub readonly blank: NumberSet = NumberSet.new(),
+  // Free blocks that hold remnants.
+  pub readonly freed: NumberSet = NumberSet.new(),
+  // Blocks in use that hold remnants after their contents.
+  pub readonly ends: NumberSet = NumberSet.new(),
+  // How many writes were made only to wipe remnants.
+  pub readonly scrub_writes: Size = 0,
+}
+
+// Takes over a device, given how much of each block is in use. Whatever else is in its data blocks
+// is a remnant.
+pub fn Store.new(take device: Device, first_block: Size, used: [Offset]) -> Store {
+  require first_block <= used.size, used.size == device.block_count()
+
+  var fills = List.filled(used.size, Fill { used: 0, written: 0 })
+  var blank = NumberSet.new(), freed = NumberSet.new(), ends = NumberSet.new()
+  for block in first_block..used.size {
+    fill = Fill { used: u16(used[block]), written: u16(nonzero_size(device.read(block))) }
+    fills[block] = fill
+    if fill.used == 0 {
+      if fill.has_remnants() { freed.add(block) } else { blank.add(block) }
+    } else if fill.has_remnants() {
+      ends.add(block)
+    }
+  }
+
+  Store { device, first_block, fills, blank, freed, ends }
+}
+
+pub fn Store.free_blocks(self) -> Int { @blank.size + @freed.size }
+
+pub fn Store.contents(self, block: Size) -> [u8] { @device.read(block)[..@fills[block].used] }
+
+// Takes a free block, and makes its contents `at` zeros followed by `bytes`.
+pub fn Store.allocate(edit self, at: Offset, bytes: [u8]) -> Size {
+  require 0 < at + bytes.size <= block_size
+
+  // Data has to be written anyway, so it goes over remnants, which saves scrubbing them. Zeros
+  // needn't be written at all, if they go in a blank block.
+  found = if bytes.is_empty() {
+    @blank.lowest() else @freed.lowest()
+  } else {
+    @freed.lowest() else @blank.lowest()
+  }
+
+  block = found else panic("the caller checks that there's a free block")
+  @write(block, at, bytes)
+  block
+}
+
+// Puts `bytes` in a block at `at`. If its contents end before that, the gap reads as zeros.
+pub fn Store.write(edit self, block: Size, at: Offset, bytes: [u8]) {
+  require @first_block <= block < @fills.size, 0 < at + bytes.size <= block_size
+
+  fill = @fills[block]
+  end = at + bytes.size
+  used = max(Int(fill.used), end)
+  var written = Int(fill.written)
+  if at == 0 and end == used {
+    @device.write(block, bytes)
+    written = nonzero_size(bytes)
+  } else if not bytes.is_empty() or fill.has_remnants() {
+    var merged = [u8(0); block_size]
+    merged[..fill.used].copy_from(@contents(block))
+    merged[at..end].copy_from(bytes)
+    @device.write(block, merged[..used])
+    written = nonzero_size(merged[..used])
+    if bytes.is_empty() { @scrub_writes += 1 }
+  }
+
+  @fills[block] = Fill { used: u16(used), written: u16(written) }
+  @blank.remove(block)
+  @freed.remove(block)
+  @ends.remove(block)
+}
+
+// Deletes all but the first `size` bytes of a block's contents, and frees it if that leaves none.
+// The bytes stay on the device for now.
+pub fn Store.cut(edit self, block: Size, size: Offset) {
+  require @first_block <= block < @fills.size, size <= @fills[block].used
+
+  @fills[block].used = u16(size)
+  has_remnants = @fills[block].has_remnants()
+  if size == 0 {
+    @ends.remove(block)
+    if has_remnants { @freed.add(block) } else { @blank.add(block) }
+  } else if has_remnants {
+    @ends.add(block)
+  }
+}
+
+// Wipes a block's remnants, and keeps its contents.
+pub fn Store.scrub(edit self, block: Size) {
+  require @first_block <= block < @fills.size, @fills[block].has_remnants()
+
+  used = @fills[block].used
+  var kept = [u8(0); block_size]
+  kept[..used].copy_from(@contents(block))
+  @device.write(block, kept[..used])
+  @scrub_writes += 1
+  @fills[block].written = u16(nonzero_size(kept[..used]))
+  @freed.remove(block)
+  @ends.remove(block)
+  if used == 0 { @blank.add(block) }
+}
+
+// Returns the size of `bytes` without the zeros at its end.
+pub fn nonzero_size(bytes: [u8]) -> Size {
+  var size = bytes.size
+  while size >= 8 and bytes.load_le64(size - 8) == 0 { size -= 8 }
+  while size > 0 and bytes[size - 1] == 0 { size -= 1 }
+  size
+}
