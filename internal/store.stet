@@ -126,6 +126,18 @@ pub fn Store.scrub(edit self, block: Size) {
   if used == 0 { @blank.add(block) }
 }
 
+pub fn Store.write_table(edit self, block: Size, bytes: [u8]) {
+  require block < @first_block
+
+  @device.write(block, bytes)
+}
+
+// Writes a table's block only to wipe its remnants.
+pub fn Store.scrub_table(edit self, block: Size, bytes: [u8]) {
+  @write_table(block, bytes)
+  @scrub_writes += 1
+}
+
 // Returns the size of `bytes` without the zeros at its end.
 pub fn nonzero_size(bytes: [u8]) -> Size {
   var size = bytes.size

@@ -1,0 +1,76 @@
+// The format of a device. Its parts each start on a block, and numbers are little-endian.
+//
+//     header    the magic text, the device's block count (4 bytes) and its most files (4 bytes)
+//     in_use    a bit for each file number, which is set while that file exists
+//     slots     the directory: for each file number, the size of its name (1 byte) and the name
+//     records   for each file number, its size (8 bytes), its first block (4 bytes), the size of
+//               its owner's name (1 byte) and that name
+//     links     for each block, the block that comes after it in its file (4 bytes)
+//     data      the files' contents
+
+import ../device { block_size }
+
+pub const magic = "LEFTOVR1"
+pub const slot_size = 256
+pub const record_size = 64
+pub const link_size = 4
+
+const owner_offset = 12
+
+pub const max_name_size = slot_size - 1
+pub const max_learner_size = record_size - owner_offset - 1
+
+// Each field from `in_use` on is the first block of that part.
+pub data Layout {
+  block_count: u32,
+  max_files: u32,
+  in_use: Size,
+  slots: Size,
+  records: Size,
+  links: Size,
+  data: Size,
+}
+
+// Returns none if the tables would leave no block for data.
+pub fn Layout.plan(block_count: u32, max_files: u32) -> Layout? {
+  in_use = 1
+  slots = in_use + blocks_for(Int(max_files).ceil_div(8))
+  records = slots + blocks_for(Int(max_files) * slot_size)
+  links = records + blocks_for(Int(max_files) * record_size)
+  data = links + blocks_for(Int(block_count) * link_size)
+  if data >= block_count { return none }
+  Layout { block_count, max_files, in_use, slots, records, links, data }
+}
+
+// Returns how many blocks it takes to hold this many bytes.
+pub fn blocks_for(size: Int) -> Int { size.ceil_div(block_size) }
+
+pub fn Layout.header(self) -> List<u8> {
+  concat([magic, @block_count.le_bytes(), @max_files.le_bytes()])
+}
+
+pub fn encode_slot(name: Str) -> [u8; slot_size] {
+  require name.size <= max_name_size
+
+  var slot = [u8(0); slot_size]
+  store_name(edit slot, name)
+  slot
+}
+
+// The first block of an empty file is 0.
+pub data Record { size: u64, first_block: u32, owner: Str }
+
+pub fn encode_record(record: Record) -> [u8; record_size] {
+  require record.owner.size <= max_learner_size
+
+  var bytes = [u8(0); record_size]
+  bytes.store_le64(0, record.size)
+  bytes.store_le32(8, record.first_block)
+  store_name(edit bytes[owner_offset..], record.owner)
+  bytes
+}
+
+fn store_name(edit field: [u8], name: Str) {
+  field[0] = u8(name.size)
+  field[1..1 + name.size].copy_from(name)
+}

@@ -1,0 +1,81 @@
+// One of the device's tables of fixed-size entries, such as its directory slots.
+//
+// The table keeps an image of what its blocks should hold, with zeros in every entry that isn't in
+// use. Blocks are only ever written from that image, so changing one entry also wipes the remnants
+// around it, at no cost.
+
+import ../device { block_size }
+import ./number_set { NumberSet }
+import ./store { Store }
+
+pub type EntrySize = Int where 1 <= it <= block_size
+
+// Blocks are counted from the table's first.
+pub type Table {
+  first_block: Size,
+  entry_size: EntrySize,
+  image: List<u8>,
+  // The blocks that the next flush will write.
+  changed: NumberSet = NumberSet.new(),
+  // The blocks that hold remnants, and how many entries of each block are remnants.
+  pub readonly stale: NumberSet = NumberSet.new(),
+  remnants: List<u16>,
+}
+
+// Returns a table with no entries in use, for the blocks from `first_block` up to `end_block`.
+pub fn Table.new(first_block: Size, end_block: Size, entry_size: EntrySize) -> Table {
+  require first_block <= end_block, block_size % entry_size == 0
+
+  block_count = end_block - first_block
+  Table {
+    first_block,
+    entry_size,
+    image: List.filled(block_count * block_size, u8(0)),
+    remnants: List.filled(block_count, u16(0)),
+  }
+}
+
+pub fn Table.get(self, entry: Size) -> [u8] { @image.chunk(entry, @entry_size) }
+
+pub fn Table.block_of(self, entry: Size) -> Size { entry * @entry_size / block_size }
+
+// Changes an entry, which reaches the device at the next flush.
+pub fn Table.set(edit self, entry: Size, bytes: [u8]) {
+  require bytes.size == @entry_size
+
+  if @get(entry) == bytes { return }
+  @image.chunk(entry, @entry_size).copy_from(bytes)
+  @changed.add(@block_of(entry))
+}
+
+// Gives up an entry without a write, so what the device has there becomes a remnant.
+pub fn Table.abandon(edit self, entry: Size) {
+  if @get(entry).all(byte => byte == 0) { return }
+  @image.chunk(entry, @entry_size).fill(0)
+  block = @block_of(entry)
+  @stale.add(block)
+  @remnants[block] += 1
+}
+
+pub fn Table.remnant_count(self) -> Int { @remnants.sum(count => Int(count)) }
+
+// Writes each block that has changed, once.
+pub fn Table.flush(edit self, edit store: Store) {
+  while @changed.lowest() is some(block) {
+    store.write_table(@first_block + block, @image.chunk(block, block_size))
+    @note_written(block)
+  }
+}
+
+pub fn Table.scrub(edit self, edit store: Store, block: Size) {
+  require @stale.has(block)
+
+  store.scrub_table(@first_block + block, @image.chunk(block, block_size))
+  @note_written(block)
+}
+
+fn Table.note_written(edit self, block: Size) {
+  @changed.remove(block)
+  @stale.remove(block)
+  @remnants[block] = 0
+}
