@@ -1,0 +1,147 @@
+// Every learner's files, by number. Callers check names, owners and space first, and flush once
+// they've made a change.
+
+import ../device { Device, block_size }
+import ./layout { Layout, Record, blocks_for }
+import ./number_set { NumberSet }
+import ./store { Offset, Store }
+import ./table { Table }
+
+pub data File { owner: Text, name: Text, size: Size = 0, blocks: List<u32> = [] }
+
+pub type Volume {
+  pub readonly layout: Layout,
+  pub readonly store: Store,
+  in_use: Table,
+  slots: Table,
+  records: Table,
+  links: Table,
+  pub readonly files: List<File?>,
+  pub readonly unused_numbers: NumberSet,
+}
+
+// Makes a volume with no files.
+pub fn Volume.format(take device: Device, plan: Layout) -> Volume {
+  device.write(0, plan.header())
+  var unused_numbers = NumberSet.new()
+  for number in 0..plan.max_files { unused_numbers.add(number) }
+
+  Volume {
+    layout: plan,
+    store: Store.new(device, plan.data, List.filled(plan.block_count, Offset(0))),
+    in_use: Table.new(plan.in_use, plan.slots, 1),
+    slots: Table.new(plan.slots, plan.records, layout.slot_size),
+    records: Table.new(plan.records, plan.links, layout.record_size),
+    links: Table.new(plan.links, plan.data, layout.link_size),
+    files: List.filled_by(plan.max_files, _ => none),
+    unused_numbers,
+  }
+}
+
+pub fn Volume.file(self, number: Size) -> read File {
+  @files[number] else panic("the caller only has the numbers of files that exist")
+}
+
+// Returns up to `count` of a file's bytes, starting at `at`.
+pub fn Volume.read(self, number: Size, at: Size, count: Size) -> List<u8> {
+  file = @file(number)
+  end = min(at + count, file.size)
+  var bytes = List<u8>(), next = at
+  bytes.reserve(max(end - at, 0))
+  while next < end {
+    part = @store.contents(file.blocks[next / block_size])[next % block_size..]
+    bytes.extend(part.first_items(end - next))
+    next += part.size
+  }
+
+  bytes
+}
+
+// Makes an empty file, and returns its number.
+pub fn Volume.create(edit self, owner: Str, name: Str) -> Size {
+  number = @unused_numbers.lowest() else panic("the caller checks that a number is unused")
+  @unused_numbers.remove(number)
+  @files[number] = File { owner, name }
+  @slots.set(number, layout.encode_slot(name))
+  @update_record(number)
+  @mark_in_use(number, true)
+  number
+}
+
+// Puts `bytes` in a file at `at`, with zeros in any gap after the file's old end.
+pub fn Volume.write(edit self, number: Size, at: Size, bytes: [u8]) {
+  edit file = @files[number] else panic("the caller only has the numbers of files that exist")
+  end = at + bytes.size
+  if bytes.is_empty() and end <= file.size { return }
+
+  for index in min(at, file.size) / block_size..blocks_for(end) {
+    // A block that's wholly in the gap gets no bytes, at the offset of its end.
+    start = index * block_size
+    offset = (at - start).clamp(0, block_size)
+    part = bytes[max(start - at, 0)..(start + block_size - at).clamp(0, bytes.size)]
+    if index < file.blocks.size {
+      @store.write(file.blocks[index], offset, part)
+    } else {
+      block = u32(@store.allocate(offset, part))
+      if file.blocks.last() is some(previous) { @links.set(previous, block.le_bytes()) }
+      file.blocks.push(block)
+    }
+  }
+
+  file.size = max(file.size, end)
+  @update_record(number)
+}
+
+// Deletes all but the first `size` bytes of a file. Only its record is rewritten.
+pub fn Volume.truncate(edit self, number: Size, size: Size) {
+  if size >= @file(number).size { return }
+  @cut_blocks(number, size)
+  @update_record(number)
+}
+
+// Deletes a file by clearing its bit, which leaves the rest of it as remnants.
+pub fn Volume.remove(edit self, number: Size) {
+  @cut_blocks(number, 0)
+  @slots.abandon(number)
+  @records.abandon(number)
+  @mark_in_use(number, false)
+  @files[number] = none
+  @unused_numbers.add(number)
+}
+
+// Writes the table blocks that have changed.
+pub fn Volume.flush(edit self) {
+  @links.flush(edit @store)
+  @records.flush(edit @store)
+  @slots.flush(edit @store)
+  @in_use.flush(edit @store)
+}
+
+fn Volume.cut_blocks(edit self, number: Size, size: Size) {
+  edit file = @files[number] else panic("the caller only has the numbers of files that exist")
+  kept = blocks_for(size)
+  for block in file.blocks[kept..] {
+    @store.cut(block, 0)
+    @links.abandon(block)
+  }
+
+  file.blocks.truncate(kept)
+  file.size = size
+  if file.blocks.last() is some(last) {
+    @store.cut(last, size - (kept - 1) * block_size)
+    @links.abandon(last)
+  }
+}
+
+fn Volume.update_record(edit self, number: Size) {
+  file = @file(number)
+  first_block = file.blocks.first() else 0
+  record = layout.encode_record(Record { size: u64(file.size), first_block, owner: file.owner })
+  @records.set(number, record)
+}
+
+fn Volume.mark_in_use(edit self, number: Size, is_in_use: Bool) {
+  bits = @in_use.get(number / 8)[0]
+  bit = u8(1) << (number % 8)
+  @in_use.set(number / 8, [if is_in_use { bits | bit } else { bits & ~bit }])
+}
