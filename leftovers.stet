@@ -20,6 +20,7 @@ pub type Problem =
   | not_signed_in
   | bad_name
   | not_found
+  | already_exists
   | no_space
   | too_many_files
 
@@ -32,6 +33,7 @@ Problem is Shown {
       :not_signed_in => "nobody is signed in"
       :bad_name => "a file's name has to be 1 to {max_name_size} bytes long"
       :not_found => "there's no file with that name"
+      :already_exists => "there's already a file with that name"
       :no_space => "the device doesn't have enough free blocks"
       :too_many_files => "the device has as many files as its max_files allows"
     }
@@ -97,6 +99,46 @@ pub fn FileSystem.save(edit self, name: Str, bytes: [u8]) fails Problem {
   session.numbers[name] = number
   @volume.truncate(number, bytes.size)
   @volume.write(number, 0, bytes)
+  @volume.flush()
+}
+
+// Puts `bytes` in a file at `at`. If that's past the file's end, the gap reads as zeros. Writing no
+// bytes changes nothing, wherever it's done.
+pub fn FileSystem.write(edit self, name: Str, at: Size, bytes: [u8]) fails Problem {
+  number = @find(name)
+  if bytes.is_empty() { return }
+  check_space(@volume, number, at + bytes.size)
+  @volume.write(number, at, bytes)
+  @volume.flush()
+}
+
+pub fn FileSystem.append(edit self, name: Str, bytes: [u8]) fails Problem {
+  @write(name, @size(name), bytes)
+}
+
+// Cuts a file short, or extends it with zeros.
+pub fn FileSystem.resize(edit self, name: Str, size: Size) fails Problem {
+  number = @find(name)
+  check_space(@volume, number, size)
+  if size < @volume.file(number).size {
+    @volume.truncate(number, size)
+  } else {
+    @volume.write(number, size, [])
+  }
+
+  @volume.flush()
+}
+
+// Gives a file a new name, which no other file of the learner's may have.
+pub fn FileSystem.rename(edit self, name: Str, new_name: Str) fails Problem {
+  edit session = @session else fail :not_signed_in
+  number = session.numbers.get(name) else fail :not_found
+  check_name(new_name)
+  if new_name != name and session.numbers.has(new_name) { fail :already_exists }
+
+  _ = session.numbers.swap_remove(name)
+  session.numbers[new_name] = number
+  @volume.rename(number, new_name)
   @volume.flush()
 }
 

@@ -99,6 +99,13 @@ pub fn Volume.truncate(edit self, number: Size, size: Size) {
   @update_record(number)
 }
 
+// The new name takes the old one's slot, so this leaves no remnant.
+pub fn Volume.rename(edit self, number: Size, name: Str) {
+  edit file = @files[number] else panic("the caller only has the numbers of files that exist")
+  file.name = name
+  @slots.set(number, layout.encode_slot(name))
+}
+
 // Deletes a file by clearing its bit, which leaves the rest of it as remnants.
 pub fn Volume.remove(edit self, number: Size) {
   @cut_blocks(number, 0)
