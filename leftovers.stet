@@ -40,6 +40,16 @@ Problem is Shown {
   }
 }
 
+// How many places of each kind still hold something that was deleted.
+pub data Remnants {
+  freed_blocks: Int = 0,
+  block_ends: Int = 0,
+  directory_slots: Int = 0,
+  file_records: Int = 0,
+  // A link has no name or content, but shows how long a deleted file was.
+  block_links: Int = 0,
+}
+
 // Files are only ever found through `numbers`, which has just this learner's.
 type Session { learner: Text, numbers: Map<Text, Size> }
 
@@ -56,6 +66,19 @@ pub fn FileSystem.device(self) -> read Device { @volume.store.device }
 
 pub fn FileSystem.free_blocks(self) -> Int { @volume.store.free_blocks() }
 
+pub fn FileSystem.remnants(self) -> Remnants {
+  Remnants {
+    freed_blocks: @volume.store.freed.size,
+    block_ends: @volume.store.ends.size,
+    directory_slots: @volume.slots.remnant_count(),
+    file_records: @volume.records.remnant_count(),
+    block_links: @volume.links.remnant_count(),
+  }
+}
+
+// How many of the device's writes were made only to wipe remnants.
+pub fn FileSystem.scrub_writes(self) -> Size { @volume.store.scrub_writes }
+
 // Starts a learner's turn. It's up to the caller to check that they are who they say.
 pub fn FileSystem.sign_in(edit self, learner: Str) fails Problem {
   if @session is not none { fail :already_signed_in }
@@ -69,8 +92,18 @@ pub fn FileSystem.sign_in(edit self, learner: Str) fails Problem {
   @session = Session { learner, numbers }
 }
 
-// Ends the learner's turn.
-pub fn FileSystem.sign_out(edit self) { @session = none }
+// Ends the learner's turn, if there is one, and scrubs every remnant that's left. Returns how many
+// writes that took.
+pub fn FileSystem.sign_out(edit self) -> ignorable Int {
+  @session = none
+
+  // No block needs a second write, so this is enough for all of them.
+  @volume.scrub(@volume.layout.block_count)
+}
+
+// Call this when the computer has nothing else to do. It scrubs with at most `max_writes` writes,
+// and returns how many it made. Fewer than that means that there's no more to do for now.
+pub fn FileSystem.idle(edit self, max_writes: Size) -> ignorable Int { @volume.scrub(max_writes) }
 
 // Returns the names of the learner's files, in the order of their bytes.
 pub fn FileSystem.list(self) -> List<Text> fails Problem {

@@ -111,8 +111,30 @@ pub fn Store.cut(edit self, block: Size, size: Offset) {
   }
 }
 
+// Scrubs up to `max_writes` free blocks, and returns how many.
+pub fn Store.scrub_freed(edit self, max_writes: Size) -> Size {
+  var writes = 0
+  while writes < max_writes and @freed.lowest() is some(block) {
+    @scrub(block)
+    writes += 1
+  }
+
+  writes
+}
+
+// Scrubs the ends of up to `max_writes` blocks that are in use, and returns how many.
+pub fn Store.scrub_ends(edit self, max_writes: Size) -> Size {
+  var writes = 0
+  while writes < max_writes and @ends.lowest() is some(block) {
+    @scrub(block)
+    writes += 1
+  }
+
+  writes
+}
+
 // Wipes a block's remnants, and keeps its contents.
-pub fn Store.scrub(edit self, block: Size) {
+fn Store.scrub(edit self, block: Size) {
   require @first_block <= block < @fills.size, @fills[block].has_remnants()
 
   used = @fills[block].used

@@ -18,7 +18,7 @@ pub type Table {
   // The blocks that the next flush will write.
   changed: NumberSet = NumberSet.new(),
   // The blocks that hold remnants, and how many entries of each block are remnants.
-  pub readonly stale: NumberSet = NumberSet.new(),
+  stale: NumberSet = NumberSet.new(),
   remnants: List<u16>,
 }
 
@@ -67,11 +67,16 @@ pub fn Table.flush(edit self, edit store: Store) {
   }
 }
 
-pub fn Table.scrub(edit self, edit store: Store, block: Size) {
-  require @stale.has(block)
+// Scrubs up to `max_writes` blocks, and returns how many.
+pub fn Table.scrub(edit self, edit store: Store, max_writes: Size) -> Size {
+  var writes = 0
+  while writes < max_writes and @stale.lowest() is some(block) {
+    store.scrub_table(@first_block + block, @image.chunk(block, block_size))
+    @note_written(block)
+    writes += 1
+  }
 
-  store.scrub_table(@first_block + block, @image.chunk(block, block_size))
-  @note_written(block)
+  writes
 }
 
 fn Table.note_written(edit self, block: Size) {

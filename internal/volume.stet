@@ -13,9 +13,9 @@ pub type Volume {
   pub readonly layout: Layout,
   pub readonly store: Store,
   in_use: Table,
-  slots: Table,
-  records: Table,
-  links: Table,
+  pub readonly slots: Table,
+  pub readonly records: Table,
+  pub readonly links: Table,
   pub readonly files: List<File?>,
   pub readonly unused_numbers: NumberSet,
 }
@@ -122,6 +122,16 @@ pub fn Volume.flush(edit self) {
   @records.flush(edit @store)
   @slots.flush(edit @store)
   @in_use.flush(edit @store)
+}
+
+// Scrubs up to `max_writes` blocks, and returns how many. The tables come last, since ordinary
+// writes are the most likely to wipe those for free.
+pub fn Volume.scrub(edit self, max_writes: Size) -> Int {
+  var writes = @store.scrub_freed(max_writes)
+  writes += @store.scrub_ends(max_writes - writes)
+  writes += @slots.scrub(edit @store, max_writes - writes)
+  writes += @records.scrub(edit @store, max_writes - writes)
+  writes + @links.scrub(edit @store, max_writes - writes)
 }
 
 fn Volume.cut_blocks(edit self, number: Size, size: Size) {
