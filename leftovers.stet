@@ -7,7 +7,7 @@ pub module
 
 import ./device { Device }
 import ./internal/layout { Layout, blocks_for }
-import ./internal/volume { Volume }
+import ./internal/volume { PlannedWrite, Volume }
 
 // The longest names that the device's format has room for, in bytes.
 pub const max_name_size = layout.max_name_size
@@ -50,8 +50,13 @@ pub data Remnants {
   block_links: Int = 0,
 }
 
-// Files are only ever found through `numbers`, which has just this learner's.
-type Session { learner: Text, numbers: Map<Text, Size> }
+type Session {
+  learner: Text,
+  // Files are only ever found through this, which has just this learner's.
+  numbers: Map<Text, Size>,
+  // The files that are about to be written, and how far.
+  plans: Map<Text, Size> = Map(),
+}
 
 pub type FileSystem { volume: Volume, session: Session? = none }
 
@@ -98,12 +103,30 @@ pub fn FileSystem.sign_out(edit self) -> ignorable Int {
   @session = none
 
   // No block needs a second write, so this is enough for all of them.
-  @volume.scrub(@volume.layout.block_count)
+  @volume.scrub(@volume.layout.block_count, [])
 }
 
 // Call this when the computer has nothing else to do. It scrubs with at most `max_writes` writes,
 // and returns how many it made. Fewer than that means that there's no more to do for now.
-pub fn FileSystem.idle(edit self, max_writes: Size) -> ignorable Int { @volume.scrub(max_writes) }
+pub fn FileSystem.idle(edit self, max_writes: Size) -> ignorable Int {
+  var planned = List<PlannedWrite>()
+  if @session is some(session) {
+    planned =
+      session.plans.map((name, size) => PlannedWrite { number: session.numbers.get(name), size })
+  }
+
+  @volume.scrub(max_writes, planned)
+}
+
+// Says that a file, which needn't exist yet, is about to be written up to `size`. Idle time then
+// skips the blocks that this will overwrite. The plan ends when the file is saved or written that
+// far, or at sign-out, and a size of 0 cancels it. It doesn't hold the space against other writes.
+pub fn FileSystem.plan_write(edit self, name: Str, size: Size) fails Problem {
+  edit session = @session else fail :not_signed_in
+  check_name(name)
+  check_space(@volume, session.numbers.get(name), size)
+  if size == 0 { _ = session.plans.swap_remove(name) } else { session.plans[name] = size }
+}
 
 // Returns the names of the learner's files, in the order of their bytes.
 pub fn FileSystem.list(self) -> List<Text> fails Problem {
@@ -130,6 +153,7 @@ pub fn FileSystem.save(edit self, name: Str, bytes: [u8]) fails Problem {
 
   number = existing else @volume.create(session.learner, name)
   session.numbers[name] = number
+  _ = session.plans.swap_remove(name)
   @volume.truncate(number, bytes.size)
   @volume.write(number, 0, bytes)
   @volume.flush()
@@ -142,6 +166,7 @@ pub fn FileSystem.write(edit self, name: Str, at: Size, bytes: [u8]) fails Probl
   if bytes.is_empty() { return }
   check_space(@volume, number, at + bytes.size)
   @volume.write(number, at, bytes)
+  @note_progress(name, at + bytes.size)
   @volume.flush()
 }
 
@@ -157,6 +182,7 @@ pub fn FileSystem.resize(edit self, name: Str, size: Size) fails Problem {
     @volume.truncate(number, size)
   } else {
     @volume.write(number, size, [])
+    @note_progress(name, size)
   }
 
   @volume.flush()
@@ -185,6 +211,13 @@ pub fn FileSystem.remove(edit self, name: Str) fails Problem {
 fn FileSystem.find(self, name: Str) -> Size fails Problem {
   session = @session else fail :not_signed_in
   session.numbers.get(name) else fail :not_found
+}
+
+// Ends a file's plan if a write has gone as far as was planned.
+fn FileSystem.note_progress(edit self, name: Str, end: Int) {
+  if edit @session is some(session) and session.plans.get(name) is some(size) and end >= size {
+    _ = session.plans.swap_remove(name)
+  }
 }
 
 fn check_name(name: Str) fails Problem {

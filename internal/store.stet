@@ -111,10 +111,11 @@ pub fn Store.cut(edit self, block: Size, size: Offset) {
   }
 }
 
-// Scrubs up to `max_writes` free blocks, and returns how many.
-pub fn Store.scrub_freed(edit self, max_writes: Size) -> Size {
+// Scrubs up to `max_writes` free blocks, and returns how many. It stops when only `spared` of them
+// hold remnants, since those are the next to be allocated.
+pub fn Store.scrub_freed(edit self, max_writes: Size, spared: Size) -> Size {
   var writes = 0
-  while writes < max_writes and @freed.lowest() is some(block) {
+  while writes < max_writes and @freed.size > spared and @freed.lowest() is some(block) {
     @scrub(block)
     writes += 1
   }
@@ -122,10 +123,12 @@ pub fn Store.scrub_freed(edit self, max_writes: Size) -> Size {
   writes
 }
 
-// Scrubs the ends of up to `max_writes` blocks that are in use, and returns how many.
-pub fn Store.scrub_ends(edit self, max_writes: Size) -> Size {
-  var writes = 0
-  while writes < max_writes and @ends.lowest() is some(block) {
+// Scrubs the ends of up to `max_writes` blocks, apart from those in `spared`, and returns how many.
+pub fn Store.scrub_ends(edit self, max_writes: Size, spared: [Size]) -> Size {
+  var writes = 0, from = 0
+  while writes < max_writes and @ends.first_from(from) is some(block) {
+    from = block + 1
+    if spared.has(block) { continue }
     @scrub(block)
     writes += 1
   }

@@ -37,7 +37,7 @@ pub fn Table.new(first_block: Size, end_block: Size, entry_size: EntrySize) -> T
 
 pub fn Table.get(self, entry: Size) -> [u8] { @image.chunk(entry, @entry_size) }
 
-pub fn Table.block_of(self, entry: Size) -> Size { entry * @entry_size / block_size }
+fn Table.block_of(self, entry: Size) -> Size { entry * @entry_size / block_size }
 
 // Changes an entry, which reaches the device at the next flush.
 pub fn Table.set(edit self, entry: Size, bytes: [u8]) {
@@ -67,10 +67,13 @@ pub fn Table.flush(edit self, edit store: Store) {
   }
 }
 
-// Scrubs up to `max_writes` blocks, and returns how many.
-pub fn Table.scrub(edit self, edit store: Store, max_writes: Size) -> Size {
-  var writes = 0
-  while writes < max_writes and @stale.lowest() is some(block) {
+// Scrubs up to `max_writes` blocks, apart from those that have an entry in `spared`, and returns
+// how many.
+pub fn Table.scrub(edit self, edit store: Store, max_writes: Size, spared: [Size]) -> Size {
+  var writes = 0, from = 0
+  while writes < max_writes and @stale.first_from(from) is some(block) {
+    from = block + 1
+    if spared.any(entry => @block_of(entry) == block) { continue }
     store.scrub_table(@first_block + block, @image.chunk(block, block_size))
     @note_written(block)
     writes += 1

@@ -14,7 +14,7 @@ test "an abandoned entry stays on the device until its block is scrubbed" {
   var (names, store) = with_remnant()
   expect store.device.read(1).starts_with("keptgone") and store.device.writes == 1
   expect names.remnant_count() == 1
-  expect names.scrub(edit store, 9) == 1
+  expect names.scrub(edit store, 9, []) == 1
   expect store.device.read(1).starts_with("kept\0\0\0\0") and store.scrub_writes == 1
   expect names.remnant_count() == 0 and names.stale.size == 0
 }

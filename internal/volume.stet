@@ -9,6 +9,18 @@ import ./table { Table }
 
 pub data File { owner: Text, name: Text, size: Size = 0, blocks: List<u32> = [] }
 
+// A file that's about to be written up to `size`. It has no number if it doesn't exist yet.
+pub data PlannedWrite { number: Size?, size: Size }
+
+// What the planned writes will overwrite: how many free blocks, which blocks in use, and the slots
+// and records of which files.
+data Spared {
+  free_blocks: Size = 0,
+  ends: List<Size> = [],
+  slots: List<Size> = [],
+  records: List<Size> = [],
+}
+
 pub type Volume {
   pub readonly layout: Layout,
   pub readonly store: Store,
@@ -124,14 +136,39 @@ pub fn Volume.flush(edit self) {
   @in_use.flush(edit @store)
 }
 
-// Scrubs up to `max_writes` blocks, and returns how many. The tables come last, since ordinary
-// writes are the most likely to wipe those for free.
-pub fn Volume.scrub(edit self, max_writes: Size) -> Int {
-  var writes = @store.scrub_freed(max_writes)
-  writes += @store.scrub_ends(max_writes - writes)
-  writes += @slots.scrub(edit @store, max_writes - writes)
-  writes += @records.scrub(edit @store, max_writes - writes)
-  writes + @links.scrub(edit @store, max_writes - writes)
+// Scrubs up to `max_writes` blocks, and returns how many. It skips those that the planned writes
+// will overwrite. The tables come last, since other writes are the most likely to wipe them anyway.
+pub fn Volume.scrub(edit self, max_writes: Size, planned: [PlannedWrite]) -> Int {
+  spared = @spared_by(planned)
+  var writes = @store.scrub_freed(max_writes, spared.free_blocks)
+  writes += @store.scrub_ends(max_writes - writes, spared.ends)
+  writes += @slots.scrub(edit @store, max_writes - writes, spared.slots)
+  writes += @records.scrub(edit @store, max_writes - writes, spared.records)
+
+  // New blocks get new links. Rather than predict where, leave all the links, which hold no text.
+  if spared.free_blocks == 0 { writes += @links.scrub(edit @store, max_writes - writes, []) }
+  writes
+}
+
+fn Volume.spared_by(self, planned: [PlannedWrite]) -> Spared {
+  var spared = Spared {}, next_number = @unused_numbers.first_from(0)
+  for write in planned {
+    needed = blocks_for(write.size)
+    if write.number is some(number) {
+      file = @file(number)
+      if needed < file.blocks.size { continue }
+      spared.free_blocks += needed - file.blocks.size
+      if file.blocks.last() is some(last) { spared.ends.push(last) }
+      if write.size > file.size { spared.records.push(number) }
+    } else if next_number is some(number) {
+      spared.free_blocks += needed
+      spared.slots.push(number)
+      spared.records.push(number)
+      next_number = @unused_numbers.first_from(number + 1)
+    }
+  }
+
+  spared
 }
 
 fn Volume.cut_blocks(edit self, number: Size, size: Size) {

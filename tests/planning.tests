@@ -1,0 +1,80 @@
+import ../device { block_size }
+import ../leftovers { FileSystem, Remnants }
+import ./helpers { classroom, writing }
+
+// Leaves remnants in 10 data blocks and 3 table blocks.
+fn after_removing_a_draft() -> FileSystem {
+  var fs = classroom()
+  fs.save("draft", writing("private ", 10 * block_size))
+  fs.remove("draft")
+  fs
+}
+
+test "idle time skips what a planned file will overwrite, and scrubs the rest" {
+  var fs = after_removing_a_draft()
+  fs.plan_write("final", 7 * block_size)
+  expect fs.idle(99) == 3 and fs.remnants().freed_blocks == 7
+  fs.save("final", writing("public ", 7 * block_size))
+  expect fs.sign_out() == 0 and fs.scrub_writes() == 3
+  expect not fs.device().bytes.contains("private")
+}
+
+test "an editor that rewrites a file in pieces causes no scrubbing" {
+  var fs = classroom()
+  fs.save("essay", writing("private ", 5000))
+  fs.plan_write("essay", 5000)
+  fs.resize("essay", each(0, 500))
+  while fs.size("essay") < 5000 {
+    fs.idle(99)
+    fs.append("essay", writing("public ", 500))
+  }
+
+  fs.sign_out()
+  expect fs.scrub_writes() == 0
+}
+
+test "two plans add up" {
+  var fs = after_removing_a_draft()
+  fs.plan_write("one", 2 * block_size)
+  fs.plan_write("two", 2 * block_size + 1)
+  expect fs.idle(99) == 5
+}
+
+test "a plan spares only the table blocks that it will write" {
+  var fs = classroom()
+  for n in 0..8 { fs.save("note {n}", "") }
+  for n in 0..8 { fs.remove("note {n}") }
+  fs.plan_write("new", 1)
+  expect fs.idle(99) == 1 and fs.remnants() == Remnants { directory_slots: 4, file_records: 8 }
+}
+
+test "sign-out scrubs what was skipped for a write that never came" {
+  var fs = after_removing_a_draft()
+  fs.plan_write("final", 20 * block_size)
+  expect fs.idle(99) == 0 and fs.sign_out() == 13
+  expect fs.device().bytes == classroom().device().bytes
+}
+
+type Ending = canceled | saved_shorter | written | resized
+
+test "a plan that has ended spares nothing" {
+  var fs = after_removing_a_draft()
+  fs.save("final", "")
+  fs.plan_write("final", 2000)
+  match each(Ending.all) {
+    :canceled => fs.plan_write("final", 0)
+    :saved_shorter => fs.save("final", "x")
+    :written => fs.write("final", 1999, "x")
+    :resized => fs.resize("final", 2000)
+  }
+
+  fs.remove("final")
+  fs.idle(99)
+  expect fs.remnants() == Remnants {}
+}
+
+test "a plan has to be possible" {
+  var fs = classroom()
+  expect fs.plan_write("essay", 20 * block_size + 1) fails :no_space
+  expect fs.plan_write("", 1) fails :bad_name
+}
