@@ -6,12 +6,15 @@
 pub module
 
 import ./device { Device }
+import ./internal/catalog { Catalog }
 import ./internal/layout { Layout, blocks_for }
 import ./internal/volume { PlannedWrite, Volume }
 
 // The longest names that the device's format has room for, in bytes.
 pub const max_name_size = layout.max_name_size
 pub const max_learner_size = layout.max_learner_size
+
+pub type MountError = catalog.MountError
 
 pub type Problem =
   | device_too_small
@@ -60,10 +63,18 @@ type Session {
 
 pub type FileSystem { volume: Volume, session: Session? = none }
 
-// Makes an empty file system, with room for `max_files` files among all the learners.
+// Makes an empty file system, with room for `max_files` files among all the learners. Whatever
+// the device held before is tracked as remnants.
 pub fn FileSystem.format(take device: Device, max_files: u32) -> FileSystem fails Problem {
   plan = Layout.plan(u32(device.block_count()), max_files) else fail :device_too_small
   FileSystem { volume: Volume.format(device, plan) }
+}
+
+// Opens the file system that's on a device, with nobody signed in. It reads the whole device to
+// find the remnants of a turn that never reached its sign-out, and writes nothing.
+pub fn FileSystem.mount(take device: Device) -> FileSystem fails MountError {
+  found = Catalog.read(device)
+  FileSystem { volume: Volume.open(device, found) }
 }
 
 // The raw device, with every learner's files on it. Don't show it to a learner.

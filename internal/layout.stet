@@ -49,6 +49,11 @@ pub fn Layout.header(self) -> List<u8> {
   concat([magic, @block_count.le_bytes(), @max_files.le_bytes()])
 }
 
+// Returns the layout that a header gives, without checking its magic text.
+pub fn Layout.decode(header: [u8]) -> Layout? {
+  Layout.plan(try header.le32(magic.size), try header.le32(magic.size + 4))
+}
+
 pub fn encode_slot(name: Str) -> [u8; slot_size] {
   require name.size <= max_name_size
 
@@ -56,6 +61,8 @@ pub fn encode_slot(name: Str) -> [u8; slot_size] {
   store_name(edit slot, name)
   slot
 }
+
+pub fn decode_slot(slot: [u8]) -> Str? { load_name(slot) }
 
 // The first block of an empty file is 0.
 pub data Record { size: u64, first_block: u32, owner: Str }
@@ -70,7 +77,19 @@ pub fn encode_record(record: Record) -> [u8; record_size] {
   bytes
 }
 
+pub fn decode_record(bytes: [u8]) -> Record? {
+  require bytes.size == record_size
+
+  owner = try load_name(bytes[owner_offset..])
+  Record { size: bytes.load_le64(0), first_block: bytes.load_le32(8), owner }
+}
+
 fn store_name(edit field: [u8], name: Str) {
   field[0] = u8(name.size)
   field[1..1 + name.size].copy_from(name)
+}
+
+fn load_name(field: [u8]) -> Str? {
+  size = Int(try field.first())
+  if size == 0 { none } else { (try field.slice(1, 1 + size)).utf8() }
 }

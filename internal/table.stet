@@ -4,7 +4,7 @@
 // use. Blocks are only ever written from that image, so changing one entry also wipes the remnants
 // around it, at no cost.
 
-import ../device { block_size }
+import ../device { Device, block_size }
 import ./number_set { NumberSet }
 import ./store { Store }
 
@@ -55,6 +55,23 @@ pub fn Table.abandon(edit self, entry: Size) {
   block = @block_of(entry)
   @stale.add(block)
   @remnants[block] += 1
+}
+
+// Takes the entries that have been set to be on the device already, and whatever else is there to
+// be remnants.
+pub fn Table.find_remnants(edit self, device: Device) {
+  for block in 0..@remnants.size {
+    @note_written(block)
+    found = device.read(@first_block + block)
+    wanted = @image.chunk(block, block_size)
+    if found == wanted { continue }
+    @stale.add(block)
+    for entry in 0..block_size / @entry_size {
+      if found.chunk(entry, @entry_size) != wanted.chunk(entry, @entry_size) {
+        @remnants[block] += 1
+      }
+    }
+  }
 }
 
 pub fn Table.remnant_count(self) -> Int { @remnants.sum(count => Int(count)) }

@@ -2,12 +2,11 @@
 // they've made a change.
 
 import ../device { Device, block_size }
+import ./catalog { Catalog, File }
 import ./layout { Layout, Record, blocks_for }
 import ./number_set { NumberSet }
-import ./store { Offset, Store }
+import ./store { Store, nonzero_size }
 import ./table { Table }
-
-pub data File { owner: Text, name: Text, size: Size = 0, blocks: List<u32> = [] }
 
 // A file that's about to be written up to `size`. It has no number if it doesn't exist yet.
 pub data PlannedWrite { number: Size?, size: Size }
@@ -32,22 +31,44 @@ pub type Volume {
   pub readonly unused_numbers: NumberSet,
 }
 
-// Makes a volume with no files.
+// Makes a volume with no files. Whatever the device held before becomes remnants.
 pub fn Volume.format(take device: Device, plan: Layout) -> Volume {
   device.write(0, plan.header())
-  var unused_numbers = NumberSet.new()
-  for number in 0..plan.max_files { unused_numbers.add(number) }
+  for block in plan.in_use..plan.slots {
+    if nonzero_size(device.read(block)) > 0 { device.write(block, []) }
+  }
 
-  Volume {
+  Volume.open(device, Catalog.empty(plan))
+}
+
+// Takes over a device that has the catalog's files. Nothing is stored about remnants, so they're
+// found by comparing the device with what those files account for.
+pub fn Volume.open(take device: Device, take catalog: Catalog) -> Volume {
+  plan = catalog.layout
+  var volume = Volume {
     layout: plan,
-    store: Store.new(device, plan.data, List.filled(plan.block_count, Offset(0))),
+    store: Store.new(device, plan.data, catalog.used),
     in_use: Table.new(plan.in_use, plan.slots, 1),
     slots: Table.new(plan.slots, plan.records, layout.slot_size),
     records: Table.new(plan.records, plan.links, layout.record_size),
     links: Table.new(plan.links, plan.data, layout.link_size),
-    files: List.filled_by(plan.max_files, _ => none),
-    unused_numbers,
+    files: take catalog.files,
+    unused_numbers: NumberSet.new(),
   }
+
+  for number in 0..plan.max_files {
+    if volume.files[number] is none {
+      volume.unused_numbers.add(number)
+    } else {
+      volume.enter(number)
+    }
+  }
+
+  volume.in_use.find_remnants(volume.store.device)
+  volume.slots.find_remnants(volume.store.device)
+  volume.records.find_remnants(volume.store.device)
+  volume.links.find_remnants(volume.store.device)
+  volume
 }
 
 pub fn Volume.file(self, number: Size) -> read File {
@@ -74,9 +95,7 @@ pub fn Volume.create(edit self, owner: Str, name: Str) -> Size {
   number = @unused_numbers.lowest() else panic("the caller checks that a number is unused")
   @unused_numbers.remove(number)
   @files[number] = File { owner, name }
-  @slots.set(number, layout.encode_slot(name))
-  @update_record(number)
-  @mark_in_use(number, true)
+  @enter(number)
   number
 }
 
@@ -185,6 +204,18 @@ fn Volume.cut_blocks(edit self, number: Size, size: Size) {
     @store.cut(last, size - (kept - 1) * block_size)
     @links.abandon(last)
   }
+}
+
+// Puts a file in all four tables.
+fn Volume.enter(edit self, number: Size) {
+  file = @files[number] else panic("the caller only has the numbers of files that exist")
+  for index in 1..file.blocks.size {
+    @links.set(file.blocks[index - 1], file.blocks[index].le_bytes())
+  }
+
+  @slots.set(number, layout.encode_slot(file.name))
+  @update_record(number)
+  @mark_in_use(number, true)
 }
 
 fn Volume.update_record(edit self, number: Size) {

@@ -1,0 +1,90 @@
+import ../device { Device, block_size }
+import ../leftovers { FileSystem, Remnants }
+import ./helpers { classroom, writing, zeros }
+
+// Where the classroom's tables start. Its data starts at block 6.
+const in_use = 1 * block_size
+const slots = 2 * block_size
+const records = 4 * block_size
+const links = 5 * block_size
+
+// Returns a device where "a" has blocks 6 and 7, and "b" has block 8.
+fn image() -> List<u8> {
+  var fs = classroom()
+  fs.save("a", writing("first ", 2000))
+  fs.save("b", "second")
+  fs.device().bytes
+}
+
+fn mount_image(bytes: [u8]) -> FileSystem { FileSystem.mount(Device.from_image(copy bytes)) }
+
+test "files are still there after a restart" {
+  var fs = mount_image(image())
+  expect fs.device().writes == 0 and fs.remnants() == Remnants {} and fs.free_blocks() == 17
+  fs.sign_in("ann")
+  expect fs.list() == ["a", "b"] and fs.read("a") == writing("first ", 2000)
+}
+
+test "a turn that ended without a sign-out leaves nothing for the next learner" {
+  var before = classroom()
+  before.save("diary", writing("secret ", 20 * block_size))
+  before.resize("diary", 3)
+
+  var fs = FileSystem.mount(before.device())
+  expect fs.remnants() == before.remnants() and fs.remnants().freed_blocks == 19
+  fs.sign_in("bo")
+  fs.save("probe", "x")
+  fs.resize("probe", 19 * block_size)
+  expect fs.read("probe") == concat(["x", zeros(19 * block_size - 1)])
+  expect fs.remnants().freed_blocks == 0
+  fs.sign_out()
+  expect not fs.device().bytes.contains("secret")
+}
+
+test "what a second-hand device held is scrubbed too" {
+  var fs = FileSystem.format(Device.from_image(writing("old owner ", 26 * block_size)), 8)
+  expect FileSystem.mount(fs.device()).remnants() == fs.remnants()
+  expect fs.sign_out() == 24
+  expect fs.device().bytes == classroom().device().bytes
+}
+
+test "a device that was never formatted is refused" {
+  expect FileSystem.mount(Device.new(each(0, 26))) fails :not_formatted
+}
+
+test "damaged tables are refused" {
+  var bytes = image()
+  (at, byte) = each(
+    (8, 25),             // The header gives another size of device.
+    (15, 255),           // The tables don't fit.
+    (100, 1),            // There's something after the header.
+    (in_use, 7),         // A file has no name.
+    (in_use + 1, 1),     // A file's number is too high.
+    (slots + 1, 255),    // A name isn't text.
+    (slots + 1, 98),     // Both files are named "b".
+    (records + 7, 255),  // A size is absurd.
+    (records + 1, 20),   // A chain is shorter than its file.
+    (records + 8, 5),    // A file starts in a table.
+    (records + 8, 26),   // A file starts past the device's end.
+    (records + 12, 52),  // An owner's name overflows its record.
+    (links + 6 * 4, 6),  // A chain loops.
+    (links + 6 * 4, 8),  // Two files share a block.
+  )
+
+  bytes[at] = u8(byte)
+  expect mount_image(bytes) fails :damaged
+}
+
+test "whatever a damaged device mounts as, it can be read and scrubbed" (
+  table: u8,
+  at: u8,
+  byte: u8,
+) {
+  var bytes = image()
+  bytes[Int(table) % 6 * block_size + at] = byte
+  var fs = FileSystem.mount(Device.from_image(bytes)) catch _ { return }
+  fs.sign_in("ann")
+  for name in fs.list() { expect fs.read(name).size == fs.size(name) }
+  fs.sign_out()
+  expect FileSystem.mount(fs.device()).remnants() == Remnants {}
+}
