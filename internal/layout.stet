@@ -64,6 +64,9 @@ pub fn encode_slot(name: Str) -> [u8; slot_size] {
 
 pub fn decode_slot(slot: [u8]) -> Str? { load_name(slot) }
 
+// Returns how many bytes at the start of a slot this name takes.
+pub fn slot_used(name: Str) -> Int { 1 + name.size }
+
 // The first block of an empty file is 0.
 pub data Record { size: u64, first_block: u32, owner: Str }
 
@@ -83,6 +86,9 @@ pub fn decode_record(bytes: [u8]) -> Record? {
   owner = try load_name(bytes[owner_offset..])
   Record { size: bytes.load_le64(0), first_block: bytes.load_le32(8), owner }
 }
+
+// Returns how many bytes at the start of a record are in use, if it has this owner.
+pub fn record_used(owner: Str) -> Int { owner_offset + 1 + owner.size }
 
 fn store_name(edit field: [u8], name: Str) {
   field[0] = u8(name.size)
