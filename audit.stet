@@ -6,12 +6,109 @@ import ./device { Device, block_size }
 import ./internal/catalog { Catalog }
 import ./internal/layout
 import ./internal/store { nonzero_size }
-import ./leftovers { MountError }
+import ./leftovers { FileSystem, MountError, Problem }
 
-pub type Place = freed_block | block_end | directory_slot | file_record | block_link
+const tag_prefix = "AUDIT#"
+
+pub table Place  | title: Str {
+  freed_block    | "freed block"
+  block_end      | "end of a block"
+  directory_slot | "directory slot"
+  file_record    | "file record"
+  block_link     | "block link"
+}
 
 // Bytes that belong to no file. They're `device.bytes[start..end]`, which is inside one block.
 pub data Finding { place: Place, start: Size, end: Size }
+
+// What became of the marked text that was planted in one kind of place, and then deleted.
+pub data Trial {
+  place: Place,
+  // How many copies of the mark were on the device.
+  before_sign_out: Int,
+  after_sign_out: Int,
+  // What a sweep found after the sign-out, marked or not.
+  strays: List<Finding>,
+}
+
+// A trial whose mark never reached the device has tested nothing, so it doesn't pass.
+pub fn Trial.passed(self) -> Bool {
+  @before_sign_out > 0 and @after_sign_out == 0 and @strays.is_empty()
+}
+
+pub data Report { trials: List<Trial> }
+
+pub fn Report.passed(self) -> Bool { @trials.all(trial => trial.passed()) }
+
+Report is Shown {
+  fn text(self) -> Text {
+    var out = "place           marks before sign-out  marks after  stray places\n"
+    for trial in @trials {
+      out.add(trial.place.title.pad_end(16))
+      out.add("{trial.before_sign_out}".pad_start(21))
+      out.add("{trial.after_sign_out}".pad_start(13))
+      out.add("{trial.strays.size}\n".pad_start(15))
+    }
+
+    out + if @passed() { "The audit passed." } else { "The audit FAILED." }
+  }
+}
+
+// Takes a turn as a new learner for each kind of place that can hold text. It plants marked text
+// there, deletes it, signs out and searches the raw device. Nobody can be signed in, and there has
+// to be room for one more file of two blocks. The learners' files are left as they were.
+pub fn run(edit fs: FileSystem) -> Report fails Problem | MountError {
+  run_with(edit fs, (edit audited) => { audited.sign_out() })
+}
+
+// The tests pass a faulty `sign_out`, to show that the audit can fail.
+fn run_with(edit fs: FileSystem, sign_out: fn(edit FileSystem)) -> Report
+    fails Problem | MountError {
+  tag = unused_tag(fs.device())
+  var trials = List<Trial>()
+  for place in [Place.freed_block, :block_end, :directory_slot, :file_record] {
+    // Each trial has its own mark, which is in just one of these.
+    mark = "{tag}{Int(place)}"
+    learner = if place == :file_record { mark } else { "{tag}auditor" }
+    name = if place == :directory_slot { mark } else { "audit" }
+    filler = if place is :freed_block | :block_end { mark } else { "unmarked" }
+    blocks = if place == :block_end { 1 } else { 2 }
+
+    fs.sign_in(learner)
+    fs.save(name, filler.repeat(blocks * block_size / filler.size)) catch e {
+      fs.sign_out()
+      fail e
+    }
+
+    if place == :block_end { fs.resize(name, 1) } else { fs.remove(name) }
+    before_sign_out = fs.device().bytes.find_all_bytes(mark).size
+    sign_out(edit fs)
+    after_sign_out = fs.device().bytes.find_all_bytes(mark).size
+    trials.push(Trial { place, before_sign_out, after_sign_out, strays: sweep(fs.device()) })
+
+    if place == :block_end {
+      fs.sign_in(learner)
+      fs.remove(name)
+      fs.sign_out()
+    }
+  }
+
+  Report { trials }
+}
+
+// Returns text that's nowhere on the device, so that no learner's name or writing can be mistaken
+// for the audit's.
+fn unused_tag(device: Device) -> Text {
+  var taken = Set<Int>()
+  for at in device.bytes.find_all_bytes(tag_prefix) {
+    (digits, _) = device.bytes[at + tag_prefix.size..].first_items(20).cut('-')
+    if digits.parse_digits(10) is some(number) { taken.add(number) }
+  }
+
+  var number = 0
+  while taken.has(number) { number += 1 }
+  "{tag_prefix}{number}-"
+}
 
 // Returns every place on a device that has nonzero bytes which no file accounts for, in order.
 pub fn sweep(device: Device) -> List<Finding> fails MountError {

@@ -44,3 +44,63 @@ test "a sweep finds a single stray byte at the edge of any place" {
 test "a device that can't be read doesn't pass a sweep" {
   expect sweep(Device.new(26)) fails :not_formatted
 }
+
+// Ann has a file, and has signed out.
+fn between_turns(text: [u8]) -> FileSystem {
+  var fs = classroom()
+  fs.save("essay", text)
+  fs.sign_out()
+  fs
+}
+
+test "the audit passes, and leaves the device as it was" {
+  var fs = between_turns(each("my essay", "AUDIT#0-0 AUDIT#1-1 AUDIT#02-0 AUDIT#AUDIT#3-2 AUDIT#"))
+  before = copy fs.device().bytes
+  report = run(edit fs)
+  expect report.passed() and fs.device().bytes == before
+  expect "{report}" == """
+    place           marks before sign-out  marks after  stray places
+    freed block                       227            0             0
+    end of a block                    113            0             0
+    directory slot                      1            0             0
+    file record                         1            0             0
+    The audit passed.
+    """
+}
+
+// Ends the turn as a pulled plug would, after a few scrubbing writes.
+fn cut_short(edit fs: FileSystem, writes: Size) {
+  fs.idle(writes)
+  fs = FileSystem.mount(fs.device()) catch _ { panic("it was a good device") }
+}
+
+test "the audit finds each mark if sign-out doesn't scrub" {
+  var fs = between_turns("my essay")
+  report = run_with(edit fs, (edit audited) => cut_short(edit audited, 0))
+  expect not report.passed() and "{report}".ends_with("The audit FAILED.")
+  for trial in report.trials {
+    expect trial.after_sign_out == trial.before_sign_out and not trial.passed()
+    expect trial.strays.any(stray => stray.place == trial.place)
+  }
+}
+
+test "the audit fails if sign-out stops even one write early" {
+  var fs = between_turns("my essay")
+  writes = each(1..=5)
+  report = run_with(edit fs, (edit audited) => cut_short(edit audited, writes))
+  expect report.passed() == (writes == 5)
+}
+
+test "a trial that planted nothing doesn't pass" {
+  expect not Trial { place: :block_end, before_sign_out: 0, after_sign_out: 0, strays: [] }.passed()
+}
+
+test "the audit doesn't interrupt a turn, and needs room" {
+  var busy = classroom()
+  expect run(edit busy) fails Problem.already_signed_in
+  expect busy.list() succeeds
+
+  var full = between_turns(writing("x", 19 * block_size))
+  expect run(edit full) fails Problem.no_space
+  expect full.sign_in("ann") succeeds
+}
