@@ -1,0 +1,42 @@
+// Fills a device of 128 MiB with files, so that every table spans many blocks. Then it deletes from
+// them, restarts without a sign-out, and checks that the next one leaves nothing.
+
+import leftovers { FileSystem, Remnants }
+import leftovers/audit
+import leftovers/device { Device, block_size }
+
+const file_count = 20_000
+
+data Broken { rule: Text }
+
+fn check(holds: Bool, rule: Str) {
+  if not holds { fail Broken { rule } }
+}
+
+fn main() {
+  var fs = FileSystem.format(Device.new(1 << 17), max_files: file_count + 1)
+  text = "kept" + "-SECRET".repeat(400)
+  fs.sign_in("ann")
+  for n in 0..file_count {
+    fs.save(if n % 2 == 0 { "keep {n}" } else { "SECRET {n}" }, text)
+  }
+
+  fs.save("SECRET and large", "SECRET..".repeat(fs.free_blocks() * block_size / 8))
+  check(fs.free_blocks() == 0, "the device is full")
+
+  for name in fs.list() {
+    if name.starts_with("keep") { fs.resize(name, 4) } else { fs.remove(name) }
+  }
+
+  tracked = fs.remnants()
+  fs = FileSystem.mount(fs.device())
+  check(fs.remnants() == tracked, "a restart finds the same remnants")
+  dirty_blocks = Set.of(audit.sweep(fs.device()).map(found => found.start / block_size)).size
+  check(fs.sign_out() == dirty_blocks, "each block with remnants takes one write")
+  check(not fs.device().bytes.contains("SECRET"), "nothing deleted remains")
+  check(fs.remnants() == Remnants {} and audit.run(edit fs).passed(), "the audit passes")
+
+  fs.sign_in("ann")
+  check(fs.list().size == file_count / 2, "the other files are still there")
+  for name in fs.list() { check(fs.read(name) == "kept".bytes, "they read back") }
+}
