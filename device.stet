@@ -49,6 +49,18 @@ pub fn Device.read(self, block: Size) -> [u8] {
 // Replaces the whole block, with `bytes` and then as many zeros as it takes to fill it.
 pub fn Device.write(edit self, block: Size, bytes: [u8]) {
   require block < @block_count(), bytes.size <= block_size
+  claim @bytes.size == old @bytes.size and @writes == old @writes + 1
+  claim every at in 0..@bytes.size {
+    offset = at - block * block_size
+    @bytes[at]
+      == if not 0 <= offset < block_size {
+        (old @bytes)[at]
+      } else if offset < bytes.size {
+        bytes[offset]
+      } else {
+        0
+      }
+  }
 
   start = block * block_size
   @bytes[start..start + bytes.size].copy_from(bytes)

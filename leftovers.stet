@@ -14,6 +14,9 @@ import ./internal/volume { PlannedWrite, Volume }
 pub const max_name_size = layout.max_name_size
 pub const max_learner_size = layout.max_learner_size
 
+// Sign-out scrubs this many blocks at a time, until there are none left.
+const sign_out_batch = 4096
+
 pub type MountError = catalog.MountError
 
 pub type Problem =
@@ -111,15 +114,23 @@ pub fn FileSystem.sign_in(edit self, learner: Str) fails Problem {
 // Ends the learner's turn, if there is one, and scrubs every remnant that's left. Returns how many
 // writes that took.
 pub fn FileSystem.sign_out(edit self) -> ignorable Int {
-  @session = none
+  claim @session is none and @volume.store.is_spotless()
+  claim @volume.store.keeps_contents(old @volume.store)
 
-  // No block needs a second write, so this is enough for all of them.
-  @volume.scrub(@volume.layout.block_count, [])
+  @session = none
+  var writes = 0
+  loop {
+    made = @volume.scrub(sign_out_batch, [])
+    writes += made
+    if made < sign_out_batch { return writes }
+  }
 }
 
 // Call this when the computer has nothing else to do. It scrubs with at most `max_writes` writes,
 // and returns how many it made. Fewer than that means that there's no more to do for now.
 pub fn FileSystem.idle(edit self, max_writes: Size) -> ignorable Int {
+  claim @volume.store.keeps_contents(old @volume.store)
+
   var planned = List<PlannedWrite>()
   if @session is some(session) {
     planned =

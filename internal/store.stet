@@ -28,6 +28,25 @@ pub type Store {
   // How many writes were made only to wipe remnants.
   pub readonly scrub_writes: Size = 0,
 }
+  claim @first_block <= @fills.size and @fills.size == @device.bytes.size / block_size
+
+  // Every remnant on the device is tracked.
+  claim every block in @first_block..@fills.size {
+    every at in block * block_size + @fills[block].written..(block + 1) * block_size {
+      @device.bytes[at] == 0
+    }
+  }
+
+  claim every block in @first_block..@fills.size {
+    if @fills[block].has_remnants() { @freed.has(block) or @ends.has(block) }
+  }
+
+  // A block that's in use is never offered as a free one.
+  claim every block: Int {
+    if @blank.has(block) or @freed.has(block) {
+      @first_block <= block < @fills.size and @fills[block].used == 0
+    }
+  }
 
 // Takes over a device, given how much of each block is in use. Whatever else is in its data blocks
 // is a remnant.
@@ -57,6 +76,13 @@ pub fn Store.contents(self, block: Size) -> [u8] { @device.read(block)[..@fills[
 pub fn Store.allocate(edit self, at: Offset, bytes: [u8]) -> Size {
   require 0 < at + bytes.size <= block_size
 
+  // The block was nobody's, and nothing that it held is left in it.
+  claim @first_block <= result < @fills.size and (old self).used(result) == 0
+  claim @used(result) == at + bytes.size and @only_changed(old self, result)
+  claim every offset in 0..block_size {
+    @byte(result, offset) == if at <= offset < at + bytes.size { bytes[offset - at] } else { 0 }
+  }
+
   // Data has to be written anyway, so it goes over remnants, which saves scrubbing them. Zeros
   // needn't be written at all, if they go in a blank block.
   found = if bytes.is_empty() {
@@ -73,6 +99,18 @@ pub fn Store.allocate(edit self, at: Offset, bytes: [u8]) -> Size {
 // Puts `bytes` in a block at `at`. If its contents end before that, the gap reads as zeros.
 pub fn Store.write(edit self, block: Size, at: Offset, bytes: [u8]) {
   require @first_block <= block < @fills.size, 0 < at + bytes.size <= block_size
+  claim @used(block) == max((old self).used(block), at + bytes.size)
+  claim @only_changed(old self, block)
+  claim every offset in 0..block_size {
+    @byte(block, offset)
+      == if at <= offset < at + bytes.size {
+        bytes[offset - at]
+      } else if offset < (old self).used(block) {
+        (old self).byte(block, offset)
+      } else {
+        0
+      }
+  }
 
   fill = @fills[block]
   end = at + bytes.size
@@ -100,6 +138,7 @@ pub fn Store.write(edit self, block: Size, at: Offset, bytes: [u8]) {
 // The bytes stay on the device for now.
 pub fn Store.cut(edit self, block: Size, size: Offset) {
   require @first_block <= block < @fills.size, size <= @fills[block].used
+  claim @used(block) == size and @only_changed(old self, block)
 
   @fills[block].used = u16(size)
   has_remnants = @fills[block].has_remnants()
@@ -114,6 +153,11 @@ pub fn Store.cut(edit self, block: Size, size: Offset) {
 // Scrubs up to `max_writes` free blocks, and returns how many. It stops when only `spared` of them
 // hold remnants, since those are the next to be allocated.
 pub fn Store.scrub_freed(edit self, max_writes: Size, spared: Size) -> Size {
+  claim result <= max_writes and @keeps_contents(old self)
+  claim if result < max_writes and spared == 0 {
+    every block: Int { not @freed.has(block) }
+  }
+
   var writes = 0
   while writes < max_writes and @freed.size > spared and @freed.lowest() is some(block) {
     @scrub(block)
@@ -125,8 +169,23 @@ pub fn Store.scrub_freed(edit self, max_writes: Size, spared: Size) -> Size {
 
 // Scrubs the ends of up to `max_writes` blocks, apart from those in `spared`, and returns how many.
 pub fn Store.scrub_ends(edit self, max_writes: Size, spared: [Size]) -> Size {
+  claim result <= max_writes and @keeps_contents(old self)
+  claim if result < max_writes and spared.is_empty() {
+    every block: Int { not @ends.has(block) }
+  }
+
+  claim every block: Int {
+    if @freed.has(block) { (old @freed).has(block) }
+  }
+
   var writes = 0, from = 0
   while writes < max_writes and @ends.first_from(from) is some(block) {
+    invariant if spared.is_empty() {
+      every n: Int {
+        if @ends.has(n) { n >= from }
+      }
+    }
+
     from = block + 1
     if spared.has(block) { continue }
     @scrub(block)
@@ -139,6 +198,9 @@ pub fn Store.scrub_ends(edit self, max_writes: Size, spared: [Size]) -> Size {
 // Wipes a block's remnants, and keeps its contents.
 fn Store.scrub(edit self, block: Size) {
   require @first_block <= block < @fills.size, @fills[block].has_remnants()
+  claim @keeps_contents(old self)
+  claim every n: Int { @freed.has(n) == (n != block and (old @freed).has(n)) }
+  claim every n: Int { @ends.has(n) == (n != block and (old @ends).has(n)) }
 
   used = @fills[block].used
   var kept = [u8(0); block_size]
@@ -153,6 +215,7 @@ fn Store.scrub(edit self, block: Size) {
 
 pub fn Store.write_table(edit self, block: Size, bytes: [u8]) {
   require block < @first_block
+  claim @keeps_contents(old self)
 
   @device.write(block, bytes)
 }
@@ -165,8 +228,48 @@ pub fn Store.scrub_table(edit self, block: Size, bytes: [u8]) {
 
 // Returns the size of `bytes` without the zeros at its end.
 pub fn nonzero_size(bytes: [u8]) -> Size {
+  claim result <= bytes.size and every at in result..bytes.size { bytes[at] == 0 }
+  claim result == 0 or bytes[result - 1] != 0
+
   var size = bytes.size
   while size >= 8 and bytes.load_le64(size - 8) == 0 { size -= 8 }
   while size > 0 and bytes[size - 1] == 0 { size -= 1 }
   size
+}
+
+// The claims above are written in these terms.
+
+pub spec fn Store.used(self, block: Int) -> Int { @fills.get(block)?.used else 0 }
+
+pub spec fn Store.byte(self, block: Int, offset: Int) -> Int {
+  @device.bytes.get(block * block_size + offset) else 0
+}
+
+// Whether every block but this one is just as it was.
+spec fn Store.only_changed(self, before: Store, block: Int) -> Bool {
+  @fills.size == before.fills.size
+    and (every other in 0..@fills.size { other == block or @used(other) == before.used(other) })
+    and every at in 0..@fills.size * block_size {
+      block * block_size <= at < (block + 1) * block_size
+        or @device.bytes[at] == before.device.bytes[at]
+    }
+}
+
+// Whether every data block holds only zeros after its contents, and so every free one only zeros.
+pub spec fn Store.is_spotless(self) -> Bool {
+  every block in @first_block..@fills.size {
+    every offset in @used(block)..block_size { @byte(block, offset) == 0 }
+  }
+}
+
+// Whether every data block has the contents that it had.
+pub spec fn Store.keeps_contents(self, before: Store) -> Bool {
+  @fills.size == before.fills.size
+    and @first_block == before.first_block
+    and every block in @first_block..@fills.size {
+      @used(block) == before.used(block)
+        and every at in block * block_size..block * block_size + @used(block) {
+          @device.bytes[at] == before.device.bytes[at]
+        }
+    }
 }

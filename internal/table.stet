@@ -87,6 +87,8 @@ pub fn Table.flush(edit self, edit store: Store) {
 // Scrubs up to `max_writes` blocks, apart from those that have an entry in `spared`, and returns
 // how many.
 pub fn Table.scrub(edit self, edit store: Store, max_writes: Size, spared: [Size]) -> Size {
+  claim result <= max_writes and store.keeps_contents(old store)
+
   var writes = 0, from = 0
   while writes < max_writes and @stale.first_from(from) is some(block) {
     from = block + 1

@@ -158,6 +158,9 @@ pub fn Volume.flush(edit self) {
 // Scrubs up to `max_writes` blocks, and returns how many. It skips those that the planned writes
 // will overwrite. The tables come last, since other writes are the most likely to wipe them anyway.
 pub fn Volume.scrub(edit self, max_writes: Size, planned: [PlannedWrite]) -> Int {
+  claim result <= max_writes and @store.keeps_contents(old @store)
+  claim if result < max_writes and planned.is_empty() { @store.is_spotless() }
+
   spared = @spared_by(planned)
   var writes = @store.scrub_freed(max_writes, spared.free_blocks)
   writes += @store.scrub_ends(max_writes - writes, spared.ends)
