@@ -71,9 +71,7 @@ pub fn Volume.open(take device: Device, take catalog: Catalog) -> Volume {
   volume
 }
 
-pub fn Volume.file(self, number: Size) -> read File {
-  @files[number] else panic("the caller only has the numbers of files that exist")
-}
+pub fn Volume.file(self, number: Size) -> read File { existing(@files, number) }
 
 // Returns up to `count` of a file's bytes, starting at `at`.
 pub fn Volume.read(self, number: Size, at: Size, count: Size) -> List<u8> {
@@ -101,7 +99,7 @@ pub fn Volume.create(edit self, owner: Str, name: Str) -> Size {
 
 // Puts `bytes` in a file at `at`, with zeros in any gap after the file's old end.
 pub fn Volume.write(edit self, number: Size, at: Size, bytes: [u8]) {
-  edit file = @files[number] else panic("the caller only has the numbers of files that exist")
+  edit file = existing(edit @files, number)
   end = at + bytes.size
   if bytes.is_empty() and end <= file.size { return }
 
@@ -132,7 +130,7 @@ pub fn Volume.truncate(edit self, number: Size, size: Size) {
 
 // The new name takes the old one's slot, so this leaves no remnant.
 pub fn Volume.rename(edit self, number: Size, name: Str) {
-  edit file = @files[number] else panic("the caller only has the numbers of files that exist")
+  edit file = existing(edit @files, number)
   file.name = name
   @slots.set(number, layout.encode_slot(name))
 }
@@ -194,7 +192,7 @@ fn Volume.spared_by(self, planned: [PlannedWrite]) -> Spared {
 }
 
 fn Volume.cut_blocks(edit self, number: Size, size: Size) {
-  edit file = @files[number] else panic("the caller only has the numbers of files that exist")
+  edit file = existing(edit @files, number)
   kept = blocks_for(size)
   for block in file.blocks[kept..] {
     @store.cut(block, 0)
@@ -211,7 +209,7 @@ fn Volume.cut_blocks(edit self, number: Size, size: Size) {
 
 // Puts a file in all four tables.
 fn Volume.enter(edit self, number: Size) {
-  file = @files[number] else panic("the caller only has the numbers of files that exist")
+  file = existing(@files, number)
   for index in 1..file.blocks.size {
     @links.set(file.blocks[index - 1], file.blocks[index].le_bytes())
   }
@@ -232,4 +230,9 @@ fn Volume.mark_in_use(edit self, number: Size, is_in_use: Bool) {
   bits = @in_use.get(number / 8)[0]
   bit = u8(1) << (number % 8)
   @in_use.set(number / 8, [if is_in_use { bits | bit } else { bits & ~bit }])
+}
+
+// This takes just the list, so that a method can edit the file and the tables together.
+fn existing(files: [File?], number: Size) -> edit File {
+  files[number] else panic("the caller only has the numbers of files that exist")
 }
