@@ -38,6 +38,10 @@ test "learners only reach their own files, even by the same name" {
   expect fs.list() fails :not_signed_in
   expect fs.save("diary", "") fails :not_signed_in
   expect fs.remove("diary") fails :not_signed_in
+  expect fs.write("diary", 0, "x") fails :not_signed_in
+  expect fs.resize("diary", 0) fails :not_signed_in
+  expect fs.rename("diary", "mine") fails :not_signed_in
+  expect fs.plan_write("diary", 1) fails :not_signed_in
 
   fs.sign_in(each("bo", "an", "anna", "Ann", "ann\0"))
   expect fs.list().is_empty()
