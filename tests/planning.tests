@@ -48,6 +48,30 @@ test "a plan spares only the table blocks that it will write" {
   expect fs.idle(99) == 1 and fs.remnants() == Remnants { directory_slots: 4, file_records: 8 }
 }
 
+test "each new file that's planned spares a slot of its own" {
+  var fs = classroom()
+  for n in 0..8 { fs.save("note {n}", "") }
+  for n in 0..8 { fs.remove("note {n}") }
+
+  // A block has four slots, so the fifth file reaches the second block.
+  for n in 0..5 { fs.plan_write("new {n}", 1) }
+  expect fs.idle(99) == 0
+  for n in 0..5 { fs.save("new {n}", "x") }
+  expect fs.sign_out() == 0
+}
+
+test "a plan to grow a file spares its last block and its record's block" {
+  var fs = classroom()
+  fs.save("essay", writing("private ", 1000))
+  fs.save("other", "")
+  fs.resize("essay", 500)
+  fs.remove("other")
+  fs.plan_write("essay", 900)
+  expect fs.idle(99) == 1 and fs.remnants() == Remnants { block_ends: 1, file_records: 1 }
+  fs.append("essay", writing("public ", 400))
+  expect fs.remnants() == Remnants {}
+}
+
 test "sign-out scrubs what was skipped for a write that never came" {
   var fs = after_removing_a_draft()
   fs.plan_write("final", 20 * block_size)
