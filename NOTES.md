@@ -18,3 +18,17 @@
 6. Scrubbing only writes to a block that holds remnants, writes it once, and skips it if it's about
    to be overwritten anyway.
 7. The audit doesn't pass a device that kept the marked text.
+
+## Other rules
+- Names of learners and files are compared byte for byte, so "Ann" and "ann" are two learners. A
+  name can have any character, and "/" means nothing special.
+- `list` gives names in the order of their bytes.
+- `rename` never replaces another file.
+- A read stops at the file's end, and a write of no bytes changes nothing, even past the end.
+- Blocks and file numbers are shared by all the learners, with no quotas. Zeros take space too.
+- `idle` and `sign_out` also work when nobody is signed in, as after a restart.
+- A plan ends when its file is saved or written that far, or at sign-out. It doesn't hold any space.
+  While a plan needs new blocks, idle time leaves all the old links for later.
+- `mount` refuses a device whose tables are damaged, and doesn't repair it.
+- The audit needs room for one more file of two blocks. Its sign-outs scrub the whole device, so use
+  `audit.sweep` to see what was there before.
