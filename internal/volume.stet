@@ -176,10 +176,12 @@ fn Volume.spared_by(self, planned: [PlannedWrite]) -> Spared {
     needed = blocks_for(write.size)
     if write.number is some(number) {
       file = @file(number)
+
+      // A save that makes the file shorter rewrites its record too.
+      if write.size != file.size { spared.records.push(number) }
       if needed < file.blocks.size { continue }
       spared.free_blocks += needed - file.blocks.size
       if file.blocks.last() is some(last) { spared.ends.push(last) }
-      if write.size > file.size { spared.records.push(number) }
     } else if next_number is some(number) {
       spared.free_blocks += needed
       spared.slots.push(number)

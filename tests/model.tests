@@ -25,6 +25,7 @@ type Step =
   | rename(Name, Name)
   | remove(Name)
   | plan(Name, Length)
+  | planned_save(Name, Length)
   | idle(u8)
   | sign_out(Learner)
   | pull_plug(Learner)
@@ -92,6 +93,7 @@ fn Model.take_step(edit self, step: Step, number: Int) {
     }
     :remove(name) => _ = @files.swap_remove((@learner, name)) else fail Problem.not_found
     :plan(name, size) => @check_space(name, size.bytes())
+    :planned_save(name, size) => @put(name, writing_of(@learner, number, size.bytes()))
     :idle(_) => {}
     :sign_out(next) | :pull_plug(next) => @learner = next
   }
@@ -108,6 +110,11 @@ fn take_step(edit fs: FileSystem, model: Model, step: Step, number: Int) {
     :rename(name, new_name) => fs.rename(name.name, new_name.name)
     :remove(name) => fs.remove(name.name)
     :plan(name, size) => fs.plan_write(name.name, size.bytes())
+    :planned_save(name, size) => {
+      bytes = writing_of(learner, number, size.bytes())
+      if bytes.size > 0 { check_plan(fs, name.name, bytes) }
+      fs.save(name.name, bytes)
+    }
     :idle(allowed) => {
       // Each write leaves one block fewer with remnants, so none is wasted.
       dirty = dirty_blocks(fs)
@@ -126,6 +133,19 @@ fn take_step(edit fs: FileSystem, model: Model, step: Step, number: Int) {
       expect fs.remnants() == tracked
       fs.sign_in(next.name)
     }
+  }
+}
+
+// If the save were announced, idle time wouldn't scrub any block that it then writes.
+fn check_plan(take fs: FileSystem, name: Str, bytes: [u8]) {
+  before = copy fs.device()
+  fs.plan_write(name, bytes.size) catch _ { return }
+  fs.idle(before.block_count())
+  scrubbed = copy fs.device()
+  fs.save(name, bytes) catch _ { return }
+  for block in 0..before.block_count() {
+    expect scrubbed.read(block) == before.read(block)
+      or scrubbed.read(block) == fs.device().read(block)
   }
 }
 
@@ -212,7 +232,7 @@ fn long_lesson(seed: u32) -> List<Step> {
     name = Name.all[rng.below(3)]
     learner = Learner.all[rng.below(2)]
     size = random_length(edit rng)
-    match rng.below(15) {
+    match rng.below(17) {
       0..=2 => :save(name, size)
       3..=4 => :write(name, random_length(edit rng), size)
       5 => :append(name, size)
@@ -222,6 +242,7 @@ fn long_lesson(seed: u32) -> List<Step> {
       11 => :plan(name, size)
       12 => :idle(u8(rng.below(8)))
       13 => :sign_out(learner)
+      14..=15 => :planned_save(name, size)
       else => :pull_plug(learner)
     }
   })

@@ -1,4 +1,4 @@
-import ../device { block_size }
+import ../device { Device, block_size }
 import ../leftovers { FileSystem, Remnants }
 import ./helpers { classroom, writing }
 
@@ -70,6 +70,27 @@ test "a plan to grow a file spares its last block and its record's block" {
   expect fs.idle(99) == 1 and fs.remnants() == Remnants { block_ends: 1, file_records: 1 }
   fs.append("essay", writing("public ", 400))
   expect fs.remnants() == Remnants {}
+}
+
+test "a plan to make a file shorter spares its record's block" {
+  var fs = FileSystem.format(Device.new(60), 8)
+  fs.sign_in("ann")
+  fs.save("f", writing("private ", each(900, 3000)))
+  fs.save("g", "")
+  fs.remove("g")
+  fs.plan_write("f", 500)
+  expect fs.idle(99) == 1 and fs.remnants() == Remnants { file_records: 1 }
+  fs.save("f", writing("public ", 500))
+  expect fs.remnants().file_records == 0
+}
+
+test "a plan that keeps a file's size doesn't spare its record's block" {
+  var fs = classroom()
+  fs.save("f", writing("private ", 900))
+  fs.save("g", "")
+  fs.remove("g")
+  fs.plan_write("f", 900)
+  expect fs.idle(99) == 2 and fs.remnants() == Remnants {}
 }
 
 test "sign-out scrubs what was skipped for a write that never came" {
