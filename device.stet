@@ -42,6 +42,8 @@ pub fn Device.block_count(self) -> Size { @bytes.size / block_size }
 
 pub fn Device.read(self, block: Size) -> [u8] {
   require block < @block_count()
+  claim result.size == block_size
+  claim every offset in 0..block_size { result[offset] == @byte(block, offset) }
 
   @bytes[block * block_size..(block + 1) * block_size]
 }
@@ -50,20 +52,22 @@ pub fn Device.read(self, block: Size) -> [u8] {
 pub fn Device.write(edit self, block: Size, bytes: [u8]) {
   require block < @block_count(), bytes.size <= block_size
   claim @bytes.size == old @bytes.size and @writes == old @writes + 1
-  claim every at in 0..@bytes.size {
-    offset = at - block * block_size
-    @bytes[at]
-      == if not 0 <= offset < block_size {
-        (old @bytes)[at]
-      } else if offset < bytes.size {
-        bytes[offset]
-      } else {
-        0
-      }
-  }
+  claim every offset in 0..block_size { @byte(block, offset) == (bytes.get(offset) else 0) }
+  claim every other: Int { other == block or @has_same_block(old self, other) }
 
   start = block * block_size
   @bytes[start..start + bytes.size].copy_from(bytes)
   @bytes[start + bytes.size..start + block_size].fill(0)
   @writes += 1
+}
+
+// Claims about a device are written in these terms.
+
+pub spec fn Device.byte(self, block: Int, offset: Int) -> u8 {
+  opaque
+  @bytes.get(block * block_size + offset) else 0
+}
+
+pub spec fn Device.has_same_block(self, other: Device, block: Int) -> Bool {
+  every offset in 0..block_size { @byte(block, offset) == other.byte(block, offset) }
 }

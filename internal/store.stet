@@ -32,9 +32,7 @@ pub type Store {
 
   // Every remnant on the device is tracked.
   claim every block in @first_block..@fills.size {
-    every at in block * block_size + @fills[block].written..(block + 1) * block_size {
-      @device.bytes[at] == 0
-    }
+    every offset in @fills[block].written..block_size { @device.byte(block, offset) == 0 }
   }
 
   claim every block in @first_block..@fills.size {
@@ -52,6 +50,11 @@ pub type Store {
 // is a remnant.
 pub fn Store.new(take device: Device, first_block: Size, used: [Offset]) -> Store {
   require first_block <= used.size, used.size == device.block_count()
+  claim identical(result.device, device) and result.first_block == first_block
+  claim result.sizes().size == used.size
+  claim every block in 0..used.size {
+    result.sizes()[block] == if block < first_block { 0 } else { used[block] }
+  }
 
   var fills = List.filled(used.size, Fill { used: 0, written: 0 })
   var blank = NumberSet.new(), freed = NumberSet.new(), ends = NumberSet.new()
@@ -70,17 +73,24 @@ pub fn Store.new(take device: Device, first_block: Size, used: [Offset]) -> Stor
 
 pub fn Store.free_blocks(self) -> Int { @blank.size + @freed.size }
 
-pub fn Store.contents(self, block: Size) -> [u8] { @device.read(block)[..@fills[block].used] }
+pub fn Store.contents(self, block: Size) -> [u8] {
+  claim block < @sizes().size and result.size == @sizes()[block]
+  claim every offset in 0..result.size { result[offset] == @device.byte(block, offset) }
+
+  @device.read(block)[..@fills[block].used]
+}
 
 // Takes a free block, and makes its contents `at` zeros followed by `bytes`.
 pub fn Store.allocate(edit self, at: Offset, bytes: [u8]) -> Size {
   require 0 < at + bytes.size <= block_size
 
   // The block was nobody's, and nothing that it held is left in it.
-  claim @first_block <= result < @fills.size and (old self).used(result) == 0
-  claim @used(result) == at + bytes.size and @only_changed(old self, result)
+  claim @first_block <= result < (old self).sizes().size and (old self).sizes()[result] == 0
+  claim @sizes() == (old self).sizes().with_item_at(result, at + bytes.size)
+  claim @only_wrote(old self, result)
   claim every offset in 0..block_size {
-    @byte(result, offset) == if at <= offset < at + bytes.size { bytes[offset - at] } else { 0 }
+    @device.byte(result, offset)
+      == if at <= offset < at + bytes.size { bytes[offset - at] } else { 0 }
   }
 
   // Data has to be written anyway, so it goes over remnants, which saves scrubbing them. Zeros
@@ -99,14 +109,17 @@ pub fn Store.allocate(edit self, at: Offset, bytes: [u8]) -> Size {
 // Puts `bytes` in a block at `at`. If its contents end before that, the gap reads as zeros.
 pub fn Store.write(edit self, block: Size, at: Offset, bytes: [u8]) {
   require @first_block <= block < @fills.size, 0 < at + bytes.size <= block_size
-  claim @used(block) == max((old self).used(block), at + bytes.size)
-  claim @only_changed(old self, block)
+  spec old_size = (old self).sizes()[block]
+
+  claim @first_block <= block < (old self).sizes().size
+  claim @sizes() == (old self).sizes().with_item_at(block, max(old_size, at + bytes.size))
+  claim @only_wrote(old self, block)
   claim every offset in 0..block_size {
-    @byte(block, offset)
+    @device.byte(block, offset)
       == if at <= offset < at + bytes.size {
         bytes[offset - at]
-      } else if offset < (old self).used(block) {
-        (old self).byte(block, offset)
+      } else if offset < old_size {
+        (old @device).byte(block, offset)
       } else {
         0
       }
@@ -138,7 +151,8 @@ pub fn Store.write(edit self, block: Size, at: Offset, bytes: [u8]) {
 // The bytes stay on the device for now.
 pub fn Store.cut(edit self, block: Size, size: Offset) {
   require @first_block <= block < @fills.size, size <= @fills[block].used
-  claim @used(block) == size and @only_changed(old self, block)
+  claim @sizes() == (old self).sizes().with_item_at(block, size)
+  claim identical(@device, old @device) and @first_block == old @first_block
 
   @fills[block].used = u16(size)
   has_remnants = @fills[block].has_remnants()
@@ -153,7 +167,7 @@ pub fn Store.cut(edit self, block: Size, size: Offset) {
 // Scrubs up to `max_writes` free blocks, and returns how many. It stops when only `spared` of them
 // hold remnants, since those are the next to be allocated.
 pub fn Store.scrub_freed(edit self, max_writes: Size, spared: Size) -> Size {
-  claim result <= max_writes and @keeps_contents(old self)
+  claim result <= max_writes and @keeps_contents(old self) and @keeps_tables(old self)
   claim if result < max_writes and spared == 0 {
     every block: Int { not @freed.has(block) }
   }
@@ -169,7 +183,7 @@ pub fn Store.scrub_freed(edit self, max_writes: Size, spared: Size) -> Size {
 
 // Scrubs the ends of up to `max_writes` blocks, apart from those in `spared`, and returns how many.
 pub fn Store.scrub_ends(edit self, max_writes: Size, spared: [Size]) -> Size {
-  claim result <= max_writes and @keeps_contents(old self)
+  claim result <= max_writes and @keeps_contents(old self) and @keeps_tables(old self)
   claim if result < max_writes and spared.is_empty() {
     every block: Int { not @ends.has(block) }
   }
@@ -198,7 +212,7 @@ pub fn Store.scrub_ends(edit self, max_writes: Size, spared: [Size]) -> Size {
 // Wipes a block's remnants, and keeps its contents.
 fn Store.scrub(edit self, block: Size) {
   require @first_block <= block < @fills.size, @fills[block].has_remnants()
-  claim @keeps_contents(old self)
+  claim @keeps_contents(old self) and @keeps_tables(old self)
   claim every n: Int { @freed.has(n) == (n != block and (old @freed).has(n)) }
   claim every n: Int { @ends.has(n) == (n != block and (old @ends).has(n)) }
 
@@ -215,7 +229,8 @@ fn Store.scrub(edit self, block: Size) {
 
 pub fn Store.write_table(edit self, block: Size, bytes: [u8]) {
   require block < @first_block
-  claim @keeps_contents(old self)
+  claim @sizes() == (old self).sizes() and @only_wrote(old self, block)
+  claim every offset in 0..block_size { @device.byte(block, offset) == (bytes.get(offset) else 0) }
 
   @device.write(block, bytes)
 }
@@ -239,37 +254,42 @@ pub fn nonzero_size(bytes: [u8]) -> Size {
 
 // The claims above are written in these terms.
 
-pub spec fn Store.used(self, block: Int) -> Int { @fills.get(block)?.used else 0 }
+// How many bytes at the start of each block are its contents.
+pub spec fn Store.sizes(self) -> [Int] {
+  opaque
 
-pub spec fn Store.byte(self, block: Int, offset: Int) -> Int {
-  @device.bytes.get(block * block_size + offset) else 0
+  claim result.size == @fills.size
+  claim every block in 0..@fills.size { result[block] == @fills[block].used }
+
+  @fills.map(fill => Int(fill.used))
 }
 
-// Whether every block but this one is just as it was.
-spec fn Store.only_changed(self, before: Store, block: Int) -> Bool {
-  @fills.size == before.fills.size
-    and (every other in 0..@fills.size { other == block or @used(other) == before.used(other) })
-    and every at in 0..@fills.size * block_size {
-      block * block_size <= at < (block + 1) * block_size
-        or @device.bytes[at] == before.device.bytes[at]
-    }
+// Whether every block but this one is on the device just as it was.
+pub spec fn Store.only_wrote(self, before: Store, block: Int) -> Bool {
+  @first_block == before.first_block and every other: Int {
+    other == block or @device.has_same_block(before.device, other)
+  }
 }
 
 // Whether every data block holds only zeros after its contents, and so every free one only zeros.
 pub spec fn Store.is_spotless(self) -> Bool {
-  every block in @first_block..@fills.size {
-    every offset in @used(block)..block_size { @byte(block, offset) == 0 }
+  every block in @first_block..@sizes().size {
+    every offset in @sizes()[block]..block_size { @device.byte(block, offset) == 0 }
   }
 }
 
 // Whether every data block has the contents that it had.
 pub spec fn Store.keeps_contents(self, before: Store) -> Bool {
-  @fills.size == before.fills.size
+  @sizes() == before.sizes()
     and @first_block == before.first_block
-    and every block in @first_block..@fills.size {
-      @used(block) == before.used(block)
-        and every at in block * block_size..block * block_size + @used(block) {
-          @device.bytes[at] == before.device.bytes[at]
-        }
+    and every block in @first_block..@sizes().size {
+      every offset in 0..@sizes()[block] {
+        @device.byte(block, offset) == before.device.byte(block, offset)
+      }
     }
+}
+
+// Whether the blocks before the data are on the device just as they were.
+pub spec fn Store.keeps_tables(self, before: Store) -> Bool {
+  every block in 0..@first_block { @device.has_same_block(before.device, block) }
 }
