@@ -71,3 +71,12 @@ pub spec fn Device.byte(self, block: Int, offset: Int) -> u8 {
 pub spec fn Device.has_same_block(self, other: Device, block: Int) -> Bool {
   every offset in 0..block_size { @byte(block, offset) == other.byte(block, offset) }
 }
+
+// The bytes of the blocks from `first` up to `end`.
+pub spec fn Device.blocks(self, first: Int, end: Int) -> [u8] {
+  if 0 <= first <= end <= @block_count() {
+    @bytes[first * block_size..end * block_size]
+  } else {
+    []
+  }
+}

@@ -65,6 +65,8 @@ type Session {
 }
 
 pub type FileSystem { volume: Volume, session: Session? = none }
+  // Each call's changes are on the device when it returns.
+  claim @volume.is_flushed()
 
 // Makes an empty file system, with room for `max_files` files among all the learners. Whatever
 // the device held before is tracked as remnants.
@@ -114,7 +116,7 @@ pub fn FileSystem.sign_in(edit self, learner: Str) fails Problem {
 // Ends the learner's turn, if there is one, and scrubs every remnant that's left. Returns how many
 // writes that took.
 pub fn FileSystem.sign_out(edit self) -> ignorable Int {
-  claim @session is none and @volume.store.is_spotless()
+  claim @session is none and @volume.store.is_spotless() and @volume.has_only_live_names()
   claim @volume.store.keeps_contents(old @volume.store)
 
   @session = none
@@ -122,7 +124,10 @@ pub fn FileSystem.sign_out(edit self) -> ignorable Int {
   loop {
     made = @volume.scrub(sign_out_batch, [])
     writes += made
-    if made < sign_out_batch { return writes }
+    if made < sign_out_batch {
+      proof volume.scrubbing_is_enough(@volume)
+      return writes
+    }
   }
 }
 
@@ -188,8 +193,8 @@ pub fn FileSystem.write(edit self, name: Str, at: Size, bytes: [u8]) fails Probl
   if bytes.is_empty() { return }
   check_space(@volume, number, at + bytes.size)
   @volume.write(number, at, bytes)
-  @note_progress(name, at + bytes.size)
   @volume.flush()
+  @note_progress(name, at + bytes.size)
 }
 
 pub fn FileSystem.append(edit self, name: Str, bytes: [u8]) fails Problem {
@@ -202,12 +207,12 @@ pub fn FileSystem.resize(edit self, name: Str, size: Size) fails Problem {
   check_space(@volume, number, size)
   if size < @volume.file(number).size {
     @volume.truncate(number, size)
+    @volume.flush()
   } else {
     @volume.write(number, size, [])
+    @volume.flush()
     @note_progress(name, size)
   }
-
-  @volume.flush()
 }
 
 // Gives a file a new name, which no other file of the learner's may have.

@@ -6,6 +6,17 @@ import ./store { Offset, nonzero_size }
 
 pub data File { owner: Text, name: Text, size: Size = 0, blocks: List<u32> = [] }
 
+pub fn File.record(self) -> [u8; layout.record_size] {
+  claim @has_record(result)
+
+  first_block = @blocks.first() else 0
+  layout.encode_record(Record { size: u64(@size), first_block, owner: @owner })
+}
+
+pub spec fn File.has_record(self, bytes: [u8]) -> Bool {
+  layout.is_record(bytes, @size, @blocks.first() else 0, @owner)
+}
+
 pub data Catalog {
   layout: Layout,
   // The file that has each number.

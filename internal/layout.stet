@@ -56,6 +56,7 @@ pub fn Layout.decode(header: [u8]) -> Layout? {
 
 pub fn encode_slot(name: Str) -> [u8; slot_size] {
   require name.size <= max_name_size
+  claim spells(result, name)
 
   var slot = [u8(0); slot_size]
   store_name(edit slot, name)
@@ -72,6 +73,7 @@ pub data Record { size: u64, first_block: u32, owner: Str }
 
 pub fn encode_record(record: Record) -> [u8; record_size] {
   require record.owner.size <= max_learner_size
+  claim is_record(result, record.size, record.first_block, record.owner)
 
   var bytes = [u8(0); record_size]
   bytes.store_le64(0, record.size)
@@ -98,4 +100,22 @@ fn store_name(edit field: [u8], name: Str) {
 fn load_name(field: [u8]) -> Str? {
   size = Int(try field.first())
   if size == 0 { none } else { (try field.slice(1, 1 + size)).utf8() }
+}
+
+// Claims about the format are written in these terms, which account for each byte of an entry.
+
+// Whether a field holds the size of this name, the name, and then only zeros.
+pub spec fn spells(field: [u8], name: [u8]) -> Bool {
+  opaque
+  name.size < field.size
+    and field[0] == name.size
+    and every at in 1..field.size { field[at] == (name.get(at - 1) else 0) }
+}
+
+pub spec fn is_record(bytes: [u8], size: Int, first_block: Int, owner: [u8]) -> Bool {
+  opaque
+  bytes.size == record_size
+    and little_endian(bytes[..8]) == size
+    and little_endian(bytes[8..12]) == first_block
+    and spells(bytes[12..], owner)
 }

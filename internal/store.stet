@@ -291,5 +291,6 @@ pub spec fn Store.keeps_contents(self, before: Store) -> Bool {
 
 // Whether the blocks before the data are on the device just as they were.
 pub spec fn Store.keeps_tables(self, before: Store) -> Bool {
-  every block in 0..@first_block { @device.has_same_block(before.device, block) }
+  @first_block == before.first_block
+    and every block in 0..@first_block { @device.has_same_block(before.device, block) }
 }

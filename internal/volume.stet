@@ -3,10 +3,10 @@
 
 import ../device { Device, block_size }
 import ./catalog { Catalog, File }
-import ./layout { Layout, Record, blocks_for }
+import ./layout { Layout, blocks_for }
 import ./number_set { NumberSet }
 import ./store { Store, nonzero_size }
-import ./table { Table }
+import ./table { Table, entry_in, is_blank }
 
 // A file that's about to be written up to `size`. It has no number if it doesn't exist yet.
 pub data PlannedWrite { number: Size?, size: Size }
@@ -30,9 +30,22 @@ pub type Volume {
   pub readonly files: List<File?>,
   pub readonly unused_numbers: NumberSet,
 }
+  claim @store.first_block == @layout.data and @in_use.covers(@layout.in_use, @layout.slots, 1)
+  claim @slots.covers(@layout.slots, @layout.records, layout.slot_size)
+  claim @records.covers(@layout.records, @layout.links, layout.record_size)
+  claim @links.covers(@layout.links, @layout.data, layout.link_size)
+
+  // Every remnant in a table is tracked.
+  claim @in_use.tracks(@store.device) and @slots.tracks(@store.device)
+  claim @records.tracks(@store.device) and @links.tracks(@store.device)
+
+  // What the tables should hold is the files that exist, and nothing else.
+  claim are_slots_of(@slots.image, @files) and are_records_of(@records.image, @files)
 
 // Makes a volume with no files. Whatever the device held before becomes remnants.
 pub fn Volume.format(take device: Device, plan: Layout) -> Volume {
+  claim result.is_flushed()
+
   device.write(0, plan.header())
   for block in plan.in_use..plan.slots {
     if nonzero_size(device.read(block)) > 0 { device.write(block, []) }
@@ -44,31 +57,39 @@ pub fn Volume.format(take device: Device, plan: Layout) -> Volume {
 // Takes over a device that has the catalog's files. Nothing is stored about remnants, so they're
 // found by comparing the device with what those files account for.
 pub fn Volume.open(take device: Device, take catalog: Catalog) -> Volume {
-  plan = catalog.layout
-  var volume = Volume {
-    layout: plan,
-    store: Store.new(device, plan.data, catalog.used),
-    in_use: Table.new(plan.in_use, plan.slots, 1),
-    slots: Table.new(plan.slots, plan.records, layout.slot_size),
-    records: Table.new(plan.records, plan.links, layout.record_size),
-    links: Table.new(plan.links, plan.data, layout.link_size),
-    files: take catalog.files,
-    unused_numbers: NumberSet.new(),
-  }
+  claim result.is_flushed()
 
-  for number in 0..plan.max_files {
-    if volume.files[number] is none {
-      volume.unused_numbers.add(number)
+  plan = catalog.layout
+  files = take catalog.files
+  var in_use = Table.new(plan.in_use, plan.slots, 1)
+  var slots = Table.new(plan.slots, plan.records, layout.slot_size)
+  var records = Table.new(plan.records, plan.links, layout.record_size)
+  var links = Table.new(plan.links, plan.data, layout.link_size)
+  var unused_numbers = NumberSet.new()
+  for number, entry in files {
+    invariant in_use.covers(plan.in_use, plan.slots, 1)
+    invariant slots.covers(plan.slots, plan.records, layout.slot_size)
+    invariant records.covers(plan.records, plan.links, layout.record_size)
+    invariant links.covers(plan.links, plan.data, layout.link_size)
+    invariant are_slots_of(slots.image, files[..number])
+    invariant are_records_of(records.image, files[..number])
+
+    if entry is some(file) {
+      link_blocks(edit links, file.blocks)
+      slots.set(number, layout.encode_slot(file.name))
+      records.set(number, file.record())
+      mark_in_use(edit in_use, number, true)
     } else {
-      volume.enter(number)
+      unused_numbers.add(number)
     }
   }
 
-  volume.in_use.find_remnants(volume.store.device)
-  volume.slots.find_remnants(volume.store.device)
-  volume.records.find_remnants(volume.store.device)
-  volume.links.find_remnants(volume.store.device)
-  volume
+  in_use.find_remnants(device)
+  slots.find_remnants(device)
+  records.find_remnants(device)
+  links.find_remnants(device)
+  store = Store.new(device, plan.data, catalog.used)
+  Volume { layout: plan, store, in_use, slots, records, links, files, unused_numbers }
 }
 
 pub fn Volume.file(self, number: Size) -> read File { existing(@files, number) }
@@ -92,40 +113,28 @@ pub fn Volume.read(self, number: Size, at: Size, count: Size) -> List<u8> {
 pub fn Volume.create(edit self, owner: Str, name: Str) -> Size {
   number = @unused_numbers.lowest() else panic("the caller checks that a number is unused")
   @unused_numbers.remove(number)
-  @files[number] = File { owner, name }
-  @enter(number)
+  file = File { owner, name }
+  @slots.set(number, layout.encode_slot(name))
+  @records.set(number, file.record())
+  mark_in_use(edit @in_use, number, true)
+  @files[number] = file
   number
 }
 
 // Puts `bytes` in a file at `at`, with zeros in any gap after the file's old end.
 pub fn Volume.write(edit self, number: Size, at: Size, bytes: [u8]) {
   edit file = existing(edit @files, number)
-  end = at + bytes.size
-  if bytes.is_empty() and end <= file.size { return }
-
-  for index in min(at, file.size) / block_size..blocks_for(end) {
-    // A block that's wholly in the gap gets no bytes, at the offset of its end.
-    start = index * block_size
-    offset = (at - start).clamp(0, block_size)
-    part = bytes[max(start - at, 0)..(start + block_size - at).clamp(0, bytes.size)]
-    if index < file.blocks.size {
-      @store.write(file.blocks[index], offset, part)
-    } else {
-      block = u32(@store.allocate(offset, part))
-      if file.blocks.last() is some(previous) { @links.set(previous, block.le_bytes()) }
-      file.blocks.push(block)
-    }
-  }
-
-  file.size = max(file.size, end)
-  @update_record(number)
+  if bytes.is_empty() and at <= file.size { return }
+  write_blocks(edit file, edit @store, edit @links, at, bytes)
+  @records.set(number, file.record())
 }
 
 // Deletes all but the first `size` bytes of a file. Only its record is rewritten.
 pub fn Volume.truncate(edit self, number: Size, size: Size) {
-  if size >= @file(number).size { return }
-  @cut_blocks(number, size)
-  @update_record(number)
+  edit file = existing(edit @files, number)
+  if size >= file.size { return }
+  cut_blocks(edit file, edit @store, edit @links, size)
+  @records.set(number, file.record())
 }
 
 // The new name takes the old one's slot, so this leaves no remnant.
@@ -137,16 +146,18 @@ pub fn Volume.rename(edit self, number: Size, name: Str) {
 
 // Deletes a file by clearing its bit, which leaves the rest of it as remnants.
 pub fn Volume.remove(edit self, number: Size) {
-  @cut_blocks(number, 0)
+  cut_blocks(edit existing(edit @files, number), edit @store, edit @links, 0)
   @slots.abandon(number)
   @records.abandon(number)
-  @mark_in_use(number, false)
+  mark_in_use(edit @in_use, number, false)
   @files[number] = none
   @unused_numbers.add(number)
 }
 
 // Writes the table blocks that have changed.
 pub fn Volume.flush(edit self) {
+  claim @is_flushed()
+
   @links.flush(edit @store)
   @records.flush(edit @store)
   @slots.flush(edit @store)
@@ -156,8 +167,9 @@ pub fn Volume.flush(edit self) {
 // Scrubs up to `max_writes` blocks, and returns how many. It skips those that the planned writes
 // will overwrite. The tables come last, since other writes are the most likely to wipe them anyway.
 pub fn Volume.scrub(edit self, max_writes: Size, planned: [PlannedWrite]) -> Int {
-  claim result <= max_writes and @store.keeps_contents(old @store)
-  claim if result < max_writes and planned.is_empty() { @store.is_spotless() }
+  proved require @is_flushed()
+  claim result <= max_writes and @store.keeps_contents(old @store) and @is_flushed()
+  claim if result < max_writes and planned.is_empty() { @store.is_spotless() and @is_scrubbed() }
 
   spared = @spared_by(planned)
   var writes = @store.scrub_freed(max_writes, spared.free_blocks)
@@ -193,48 +205,115 @@ fn Volume.spared_by(self, planned: [PlannedWrite]) -> Spared {
   spared
 }
 
-fn Volume.cut_blocks(edit self, number: Size, size: Size) {
-  edit file = existing(edit @files, number)
+// A Volume has to be whole whenever it's passed on, so each of these helpers takes just its parts.
+
+fn write_blocks(edit file: File, edit store: Store, edit links: Table, at: Size, bytes: [u8]) {
+  claim file.owner == old file.owner and file.name == old file.name
+  claim store.keeps_tables(old store) and links.follows(old links)
+
+  end = at + bytes.size
+  for index in min(at, file.size) / block_size..blocks_for(end) {
+    invariant store.keeps_tables(old store) and links.follows(old links)
+
+    // A block that's wholly in the gap gets no bytes, at the offset of its end.
+    start = index * block_size
+    offset = (at - start).clamp(0, block_size)
+    part = bytes[max(start - at, 0)..(start + block_size - at).clamp(0, bytes.size)]
+    if index < file.blocks.size {
+      store.write(file.blocks[index], offset, part)
+    } else {
+      block = u32(store.allocate(offset, part))
+      if file.blocks.last() is some(previous) { links.set(previous, block.le_bytes()) }
+      file.blocks.push(block)
+    }
+  }
+
+  file.size = max(file.size, end)
+}
+
+fn cut_blocks(edit file: File, edit store: Store, edit links: Table, size: Size) {
+  claim file.owner == old file.owner and file.name == old file.name
+  claim store.keeps_tables(old store) and links.follows(old links)
+
   kept = blocks_for(size)
   for block in file.blocks[kept..] {
-    @store.cut(block, 0)
-    @links.abandon(block)
+    invariant store.keeps_tables(old store) and links.follows(old links)
+
+    store.cut(block, 0)
+    links.abandon(block)
   }
 
   file.blocks.truncate(kept)
   file.size = size
   if file.blocks.last() is some(last) {
-    @store.cut(last, size - (kept - 1) * block_size)
-    @links.abandon(last)
+    store.cut(last, size - (kept - 1) * block_size)
+    links.abandon(last)
   }
 }
 
-// Puts a file in all four tables.
-fn Volume.enter(edit self, number: Size) {
-  file = existing(@files, number)
-  for index in 1..file.blocks.size {
-    @links.set(file.blocks[index - 1], file.blocks[index].le_bytes())
+fn link_blocks(edit links: Table, blocks: [u32]) {
+  claim links.follows(old links)
+
+  for index in 1..blocks.size {
+    invariant links.follows(old links)
+
+    links.set(blocks[index - 1], blocks[index].le_bytes())
   }
-
-  @slots.set(number, layout.encode_slot(file.name))
-  @update_record(number)
-  @mark_in_use(number, true)
 }
 
-fn Volume.update_record(edit self, number: Size) {
-  file = @file(number)
-  first_block = file.blocks.first() else 0
-  record = layout.encode_record(Record { size: u64(file.size), first_block, owner: file.owner })
-  @records.set(number, record)
-}
+fn mark_in_use(edit in_use: Table, number: Size, is_in_use: Bool) {
+  claim in_use.follows(old in_use)
 
-fn Volume.mark_in_use(edit self, number: Size, is_in_use: Bool) {
-  bits = @in_use.get(number / 8)[0]
+  bits = in_use.get(number / 8)[0]
   bit = u8(1) << (number % 8)
-  @in_use.set(number / 8, [if is_in_use { bits | bit } else { bits & ~bit }])
+  in_use.set(number / 8, [if is_in_use { bits | bit } else { bits & ~bit }])
 }
 
 // This takes just the list, so that a method can edit the file and the tables together.
 fn existing(files: [File?], number: Size) -> edit File {
   files[number] else panic("the caller only has the numbers of files that exist")
+}
+
+// The claims above are written in these terms.
+
+// Whether each slot has the name of the file with its number, or else only zeros.
+spec fn are_slots_of(slots: [u8], files: [File?]) -> Bool {
+  every number: Int {
+    slot = entry_in(slots, layout.slot_size, number)
+    if files.get(number) is some(some(file)) {
+      layout.spells(slot, file.name)
+    } else {
+      is_blank(slot)
+    }
+  }
+}
+
+// Whether each record is that of the file with its number, or else only zeros.
+spec fn are_records_of(records: [u8], files: [File?]) -> Bool {
+  every number: Int {
+    record = entry_in(records, layout.record_size, number)
+    if files.get(number) is some(some(file)) { file.has_record(record) } else { is_blank(record) }
+  }
+}
+
+pub spec fn Volume.is_flushed(self) -> Bool {
+  @in_use.is_flushed() and @slots.is_flushed() and @records.is_flushed() and @links.is_flushed()
+}
+
+pub spec fn Volume.is_scrubbed(self) -> Bool {
+  @slots.is_scrubbed() and @records.is_scrubbed() and @links.is_scrubbed()
+}
+
+// Whether the raw device has only the names, owners and sizes of the files that exist.
+pub spec fn Volume.has_only_live_names(self) -> Bool {
+  are_slots_of(@store.device.blocks(@layout.slots, @layout.records), @files)
+    and are_records_of(@store.device.blocks(@layout.records, @layout.links), @files)
+}
+
+pub proof fn scrubbing_is_enough(volume: Volume) {
+  require volume.is_flushed(), volume.is_scrubbed()
+  claim volume.has_only_live_names()
+
+  table.is_on_device(volume.slots, volume.store.device)
+  table.is_on_device(volume.records, volume.store.device)
 }
