@@ -13,10 +13,6 @@ pub fn File.record(self) -> [u8; layout.record_size] {
   layout.encode_record(Record { size: u64(@size), first_block, owner: @owner })
 }
 
-pub spec fn File.has_record(self, bytes: [u8]) -> Bool {
-  layout.is_record(bytes, @size, @blocks.first() else 0, @owner)
-}
-
 pub data Catalog {
   layout: Layout,
   // The file that has each number.
@@ -37,6 +33,8 @@ MountError is Shown {
 }
 
 pub fn Catalog.empty(plan: Layout) -> Catalog {
+  claim result.is_sound()
+
   Catalog {
     layout: plan,
     files: List.filled_by(plan.max_files, _ => none),
@@ -45,6 +43,8 @@ pub fn Catalog.empty(plan: Layout) -> Catalog {
 }
 
 pub fn Catalog.read(device: Device) -> Catalog fails MountError {
+  claim if succeeds { result.is_sound() }
+
   if not device.bytes.starts_with(layout.magic) { fail :not_formatted }
   plan = Layout.decode(device.read(0)) else fail :damaged
   if plan.block_count != device.block_count() { fail :damaged }
@@ -55,9 +55,14 @@ pub fn Catalog.read(device: Device) -> Catalog fails MountError {
 
   var catalog = Catalog.empty(plan), names = Set<(Text, Text)>()
   for number in 0..nonzero_size(in_use) * 8 {
+    invariant catalog.is_sound() and catalog.layout == plan
+    invariant every later in number..catalog.files.size { catalog.files[later] is none }
+
     if ((in_use[number / 8] >> (number % 8)) & 1) == 0 { continue }
     if number >= plan.max_files { fail :damaged }
+    spec before = catalog
     file = read_file(device, plan, number, edit catalog.used) else fail :damaged
+    proof change_one_file(before.files, before.used, number, file, catalog.used, plan.data)
     if not names.add((file.owner, file.name)) { fail :damaged }
     catalog.files[number] = file
   }
@@ -67,6 +72,10 @@ pub fn Catalog.read(device: Device) -> Catalog fails MountError {
 
 // Reads a file's entries, and notes its blocks in `used`. Returns none if they make no sense.
 fn read_file(device: Device, plan: Layout, number: Size, edit used: [Offset]) -> File? {
+  claim if result is some(file) {
+    file.fills(used, plan.data) and moves_blocks([], old used, file.blocks, used)
+  }
+
   slots = device.bytes[plan.slots * block_size..]
   records = device.bytes[plan.records * block_size..]
   links = device.bytes[plan.links * block_size..]
@@ -77,6 +86,13 @@ fn read_file(device: Device, plan: Layout, number: Size, edit used: [Offset]) ->
   // The size says where the chain ends. Any link after that is a remnant.
   var blocks = List<u32>(), block = record.first_block
   for index in 0..blocks_for(size) {
+    invariant blocks.size == index and moves_blocks([], old used, blocks, used)
+    invariant every i, b in blocks {
+      plan.data <= b < used.size and used[b] == min(size - i * block_size, block_size)
+    }
+
+    invariant has_no_repeats(blocks)
+
     // A block that's in two files could show one learner another's writing.
     if not plan.data <= block < plan.block_count or used[block] != 0 { return none }
     used[block] = min(size - index * block_size, block_size)
@@ -85,4 +101,74 @@ fn read_file(device: Device, plan: Layout, number: Size, edit used: [Offset]) ->
   }
 
   File { owner: record.owner, name, size, blocks }
+}
+
+// Claims about files are written in these terms. `sizes` gives how many bytes of each block are in
+// use, and `data` is the first block that can hold a file's contents.
+
+pub spec fn File.has_record(self, bytes: [u8]) -> Bool {
+  layout.is_record(bytes, @size, @blocks.first() else 0, @owner)
+}
+
+pub spec fn blocks_of(entry: File?) -> [u32] {
+  if entry is some(file) { file.blocks } else { [] }
+}
+
+pub spec fn has_no_repeats(blocks: [u32]) -> Bool {
+  every j in 0..blocks.size {
+    every i in 0..j { blocks[i] != blocks[j] }
+  }
+}
+
+// Whether the file has just enough blocks, and what's in use of each is just the file's bytes.
+pub spec fn File.fills(self, sizes: [Int], data: Int) -> Bool {
+  (@blocks.size - 1) * block_size < @size <= @blocks.size * block_size
+    and has_no_repeats(@blocks)
+    and every index, block in @blocks {
+      data <= block < sizes.size and sizes[block] == min(@size - index * block_size, block_size)
+    }
+}
+
+// Whether the bytes in use are exactly the files' bytes, and no two files share a block.
+pub spec fn accounts_for(files: [File?], sizes: [Int], data: Int) -> Bool {
+  opaque
+  (every entry in files {
+    if entry is some(file) { file.fills(sizes, data) }
+  })
+    and (every a in 0..files.size {
+      every b in 0..files.size {
+        every block in blocks_of(files[a]) { a == b or not blocks_of(files[b]).has(block) }
+      }
+    })
+    and every block in 0..sizes.size {
+      sizes[block] == 0 or any entry in files { blocks_of(entry).has(block) }
+    }
+}
+
+pub spec fn Catalog.is_sound(self) -> Bool { accounts_for(@files, @used, @layout.data) }
+
+// Whether a file that went from the blocks `had` to the blocks `has` only took free ones, freed
+// those that it gave up, and left the rest alone.
+pub spec fn moves_blocks(had: [u32], before: [Int], has: [u32], after: [Int]) -> Bool {
+  after.size == before.size and every block in 0..after.size {
+    if has.has(block) {
+      had.has(block) or before[block] == 0
+    } else {
+      after[block] == if had.has(block) { 0 } else { before[block] }
+    }
+  }
+}
+
+pub proof fn change_one_file(
+  files: [File?],
+  before: [Int],
+  number: Size,
+  entry: File?,
+  after: [Int],
+  data: Int,
+) {
+  require number < files.size, accounts_for(files, before, data)
+  require if entry is some(file) { file.fills(after, data) }
+  require moves_blocks(blocks_of(files[number]), before, blocks_of(entry), after)
+  claim accounts_for(files.with_item_at(number, entry), after, data)
 }

@@ -2,7 +2,7 @@
 // they've made a change.
 
 import ../device { Device, block_size }
-import ./catalog { Catalog, File }
+import ./catalog { Catalog, File, accounts_for, change_one_file, has_no_repeats, moves_blocks }
 import ./layout { Layout, blocks_for }
 import ./number_set { NumberSet }
 import ./store { Store, nonzero_size }
@@ -35,6 +35,13 @@ pub type Volume {
   claim @records.covers(@layout.records, @layout.links, layout.record_size)
   claim @links.covers(@layout.links, @layout.data, layout.link_size)
 
+  claim every number: Int {
+    @unused_numbers.has(number) == (@files.get(number) is some(none))
+  }
+
+  // What the store has in use is exactly what the files hold.
+  claim accounts_for(@files, @store.sizes(), @layout.data)
+
   // Every remnant in a table is tracked.
   claim @in_use.tracks(@store.device) and @slots.tracks(@store.device)
   claim @records.tracks(@store.device) and @links.tracks(@store.device)
@@ -57,10 +64,10 @@ pub fn Volume.format(take device: Device, plan: Layout) -> Volume {
 // Takes over a device that has the catalog's files. Nothing is stored about remnants, so they're
 // found by comparing the device with what those files account for.
 pub fn Volume.open(take device: Device, take catalog: Catalog) -> Volume {
+  proved require catalog.is_sound()
   claim result.is_flushed()
 
-  plan = catalog.layout
-  files = take catalog.files
+  Catalog { layout: plan, files, used } = take catalog
   var in_use = Table.new(plan.in_use, plan.slots, 1)
   var slots = Table.new(plan.slots, plan.records, layout.slot_size)
   var records = Table.new(plan.records, plan.links, layout.record_size)
@@ -73,6 +80,9 @@ pub fn Volume.open(take device: Device, take catalog: Catalog) -> Volume {
     invariant links.covers(plan.links, plan.data, layout.link_size)
     invariant are_slots_of(slots.image, files[..number])
     invariant are_records_of(records.image, files[..number])
+    invariant every n: Int {
+      unused_numbers.has(n) == (files[..number].get(n) is some(none))
+    }
 
     if entry is some(file) {
       link_blocks(edit links, file.blocks)
@@ -88,7 +98,8 @@ pub fn Volume.open(take device: Device, take catalog: Catalog) -> Volume {
   slots.find_remnants(device)
   records.find_remnants(device)
   links.find_remnants(device)
-  store = Store.new(device, plan.data, catalog.used)
+  store = Store.new(device, plan.data, used)
+  prove store.sizes() == used
   Volume { layout: plan, store, in_use, slots, records, links, files, unused_numbers }
 }
 
@@ -117,6 +128,7 @@ pub fn Volume.create(edit self, owner: Str, name: Str) -> Size {
   @slots.set(number, layout.encode_slot(name))
   @records.set(number, file.record())
   mark_in_use(edit @in_use, number, true)
+  proof change_one_file(@files, @store.sizes(), number, file, @store.sizes(), @layout.data)
   @files[number] = file
   number
 }
@@ -127,6 +139,14 @@ pub fn Volume.write(edit self, number: Size, at: Size, bytes: [u8]) {
   if bytes.is_empty() and at <= file.size { return }
   write_blocks(edit file, edit @store, edit @links, at, bytes)
   @records.set(number, file.record())
+  proof change_one_file(
+    old @files,
+    (old @store).sizes(),
+    number,
+    file,
+    @store.sizes(),
+    @layout.data,
+  )
 }
 
 // Deletes all but the first `size` bytes of a file. Only its record is rewritten.
@@ -135,6 +155,14 @@ pub fn Volume.truncate(edit self, number: Size, size: Size) {
   if size >= file.size { return }
   cut_blocks(edit file, edit @store, edit @links, size)
   @records.set(number, file.record())
+  proof change_one_file(
+    old @files,
+    (old @store).sizes(),
+    number,
+    file,
+    @store.sizes(),
+    @layout.data,
+  )
 }
 
 // The new name takes the old one's slot, so this leaves no remnant.
@@ -142,6 +170,14 @@ pub fn Volume.rename(edit self, number: Size, name: Str) {
   edit file = existing(edit @files, number)
   file.name = name
   @slots.set(number, layout.encode_slot(name))
+  proof change_one_file(
+    old @files,
+    (old @store).sizes(),
+    number,
+    file,
+    @store.sizes(),
+    @layout.data,
+  )
 }
 
 // Deletes a file by clearing its bit, which leaves the rest of it as remnants.
@@ -152,6 +188,14 @@ pub fn Volume.remove(edit self, number: Size) {
   mark_in_use(edit @in_use, number, false)
   @files[number] = none
   @unused_numbers.add(number)
+  proof change_one_file(
+    old @files,
+    (old @store).sizes(),
+    number,
+    none,
+    @store.sizes(),
+    @layout.data,
+  )
 }
 
 // Writes the table blocks that have changed.
@@ -208,12 +252,24 @@ fn Volume.spared_by(self, planned: [PlannedWrite]) -> Spared {
 // A Volume has to be whole whenever it's passed on, so each of these helpers takes just its parts.
 
 fn write_blocks(edit file: File, edit store: Store, edit links: Table, at: Size, bytes: [u8]) {
+  proved require file.fills(store.sizes(), store.first_block)
   claim file.owner == old file.owner and file.name == old file.name
+  claim file.size == max(old file.size, at + bytes.size)
+    and file.fills(store.sizes(), store.first_block)
+  claim moves_blocks(old file.blocks, (old store).sizes(), file.blocks, store.sizes())
   claim store.keeps_tables(old store) and links.follows(old links)
 
   end = at + bytes.size
   for index in min(at, file.size) / block_size..blocks_for(end) {
     invariant store.keeps_tables(old store) and links.follows(old links)
+    invariant file.blocks.size == max(old file.blocks.size, index)
+    invariant (old file.blocks).is_prefix_of(file.blocks) and has_no_repeats(file.blocks)
+    invariant moves_blocks(old file.blocks, (old store).sizes(), file.blocks, store.sizes())
+    invariant every i, block in file.blocks {
+      size = if i < index { max(file.size, end) } else { file.size }
+      store.first_block <= block < store.sizes().size
+        and store.sizes()[block] == min(size - i * block_size, block_size)
+    }
 
     // A block that's wholly in the gap gets no bytes, at the offset of its end.
     start = index * block_size
@@ -232,12 +288,20 @@ fn write_blocks(edit file: File, edit store: Store, edit links: Table, at: Size,
 }
 
 fn cut_blocks(edit file: File, edit store: Store, edit links: Table, size: Size) {
+  proved require file.fills(store.sizes(), store.first_block) and size <= file.size
   claim file.owner == old file.owner and file.name == old file.name
+  claim file.size == size and file.fills(store.sizes(), store.first_block)
+  claim moves_blocks(old file.blocks, (old store).sizes(), file.blocks, store.sizes())
   claim store.keeps_tables(old store) and links.follows(old links)
 
   kept = blocks_for(size)
-  for block in file.blocks[kept..] {
+  for done, block in file.blocks[kept..] {
     invariant store.keeps_tables(old store) and links.follows(old links)
+    invariant store.sizes().size == (old store).sizes().size
+    invariant every b in 0..store.sizes().size {
+      store.sizes()[b]
+        == if file.blocks[kept..kept + done].has(b) { 0 } else { (old store).sizes()[b] }
+    }
 
     store.cut(block, 0)
     links.abandon(block)
