@@ -129,17 +129,20 @@ pub spec fn File.fills(self, sizes: [Int], data: Int) -> Bool {
     }
 }
 
+// Whether no file has any of these blocks, apart from the one with this number.
+pub spec fn are_only_in(files: [File?], number: Int, blocks: [u32]) -> Bool {
+  every other, entry in files {
+    every block in blocks_of(entry) { other == number or not blocks.has(block) }
+  }
+}
+
 // Whether the bytes in use are exactly the files' bytes, and no two files share a block.
 pub spec fn accounts_for(files: [File?], sizes: [Int], data: Int) -> Bool {
   opaque
   (every entry in files {
     if entry is some(file) { file.fills(sizes, data) }
   })
-    and (every a in 0..files.size {
-      every b in 0..files.size {
-        every block in blocks_of(files[a]) { a == b or not blocks_of(files[b]).has(block) }
-      }
-    })
+    and (every number, entry in files { are_only_in(files, number, blocks_of(entry)) })
     and every block in 0..sizes.size {
       sizes[block] == 0 or any entry in files { blocks_of(entry).has(block) }
     }
@@ -171,4 +174,6 @@ pub proof fn change_one_file(
   require if entry is some(file) { file.fills(after, data) }
   require moves_blocks(blocks_of(files[number]), before, blocks_of(entry), after)
   claim accounts_for(files.with_item_at(number, entry), after, data)
+  claim are_only_in(files, number, blocks_of(files[number]))
+    and are_only_in(files, number, blocks_of(entry))
 }

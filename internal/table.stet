@@ -13,7 +13,7 @@ pub type EntrySize = Int where 1 <= it <= block_size
 // Blocks are counted from the table's first.
 pub type Table {
   pub readonly first_block: Size,
-  entry_size: EntrySize,
+  pub readonly entry_size: EntrySize,
   pub readonly image: List<u8>,
   // The blocks that the next flush will write.
   changed: NumberSet = NumberSet.new(),

@@ -2,7 +2,9 @@
 // they've made a change.
 
 import ../device { Device, block_size }
-import ./catalog { Catalog, File, accounts_for, change_one_file, has_no_repeats, moves_blocks }
+import ./catalog {
+  Catalog, File, accounts_for, are_only_in, blocks_of, has_no_repeats, moves_blocks,
+}
 import ./layout { Layout, blocks_for }
 import ./number_set { NumberSet }
 import ./store { Store, nonzero_size }
@@ -48,6 +50,7 @@ pub type Volume {
 
   // What the tables should hold is the files that exist, and nothing else.
   claim are_slots_of(@slots.image, @files) and are_records_of(@records.image, @files)
+  claim are_links_of(@links.image, @files)
 
 // Makes a volume with no files. Whatever the device held before becomes remnants.
 pub fn Volume.format(take device: Device, plan: Layout) -> Volume {
@@ -80,12 +83,16 @@ pub fn Volume.open(take device: Device, take catalog: Catalog) -> Volume {
     invariant links.covers(plan.links, plan.data, layout.link_size)
     invariant are_slots_of(slots.image, files[..number])
     invariant are_records_of(records.image, files[..number])
+    invariant are_links_of(links.image, files[..number])
     invariant every n: Int {
       unused_numbers.has(n) == (files[..number].get(n) is some(none))
     }
 
     if entry is some(file) {
+      spec before = links.image
       link_blocks(edit links, file.blocks)
+      proof relink_one_file(files[..number] + [none], before, number, file, links.image)
+      prove (files[..number] + [none]).with_item_at(number, file) == files[..number + 1]
       slots.set(number, layout.encode_slot(file.name))
       records.set(number, file.record())
       mark_in_use(edit in_use, number, true)
@@ -128,7 +135,7 @@ pub fn Volume.create(edit self, owner: Str, name: Str) -> Size {
   @slots.set(number, layout.encode_slot(name))
   @records.set(number, file.record())
   mark_in_use(edit @in_use, number, true)
-  proof change_one_file(@files, @store.sizes(), number, file, @store.sizes(), @layout.data)
+  proof change_file(old self, number, file, @store, @links)
   @files[number] = file
   number
 }
@@ -139,14 +146,7 @@ pub fn Volume.write(edit self, number: Size, at: Size, bytes: [u8]) {
   if bytes.is_empty() and at <= file.size { return }
   write_blocks(edit file, edit @store, edit @links, at, bytes)
   @records.set(number, file.record())
-  proof change_one_file(
-    old @files,
-    (old @store).sizes(),
-    number,
-    file,
-    @store.sizes(),
-    @layout.data,
-  )
+  proof change_file(old self, number, file, @store, @links)
 }
 
 // Deletes all but the first `size` bytes of a file. Only its record is rewritten.
@@ -155,14 +155,7 @@ pub fn Volume.truncate(edit self, number: Size, size: Size) {
   if size >= file.size { return }
   cut_blocks(edit file, edit @store, edit @links, size)
   @records.set(number, file.record())
-  proof change_one_file(
-    old @files,
-    (old @store).sizes(),
-    number,
-    file,
-    @store.sizes(),
-    @layout.data,
-  )
+  proof change_file(old self, number, file, @store, @links)
 }
 
 // The new name takes the old one's slot, so this leaves no remnant.
@@ -170,14 +163,7 @@ pub fn Volume.rename(edit self, number: Size, name: Str) {
   edit file = existing(edit @files, number)
   file.name = name
   @slots.set(number, layout.encode_slot(name))
-  proof change_one_file(
-    old @files,
-    (old @store).sizes(),
-    number,
-    file,
-    @store.sizes(),
-    @layout.data,
-  )
+  proof change_file(old self, number, file, @store, @links)
 }
 
 // Deletes a file by clearing its bit, which leaves the rest of it as remnants.
@@ -188,14 +174,7 @@ pub fn Volume.remove(edit self, number: Size) {
   mark_in_use(edit @in_use, number, false)
   @files[number] = none
   @unused_numbers.add(number)
-  proof change_one_file(
-    old @files,
-    (old @store).sizes(),
-    number,
-    none,
-    @store.sizes(),
-    @layout.data,
-  )
+  proof change_file(old self, number, none, @store, @links)
 }
 
 // Writes the table blocks that have changed.
@@ -252,11 +231,14 @@ fn Volume.spared_by(self, planned: [PlannedWrite]) -> Spared {
 // A Volume has to be whole whenever it's passed on, so each of these helpers takes just its parts.
 
 fn write_blocks(edit file: File, edit store: Store, edit links: Table, at: Size, bytes: [u8]) {
-  proved require file.fills(store.sizes(), store.first_block)
+  proved require file.fills(store.sizes(), store.first_block) and is_chain(links.image, file.blocks)
+  proved require links.entry_size == layout.link_size
+  proved require every block, size in store.sizes() { size > 0 or link_of(links.image, block) == 0 }
   claim file.owner == old file.owner and file.name == old file.name
   claim file.size == max(old file.size, at + bytes.size)
     and file.fills(store.sizes(), store.first_block)
   claim moves_blocks(old file.blocks, (old store).sizes(), file.blocks, store.sizes())
+  claim relinks(old file.blocks, old links.image, file.blocks, links.image)
   claim store.keeps_tables(old store) and links.follows(old links)
 
   end = at + bytes.size
@@ -265,6 +247,7 @@ fn write_blocks(edit file: File, edit store: Store, edit links: Table, at: Size,
     invariant file.blocks.size == max(old file.blocks.size, index)
     invariant (old file.blocks).is_prefix_of(file.blocks) and has_no_repeats(file.blocks)
     invariant moves_blocks(old file.blocks, (old store).sizes(), file.blocks, store.sizes())
+    invariant relinks(old file.blocks, old links.image, file.blocks, links.image)
     invariant every i, block in file.blocks {
       size = if i < index { max(file.size, end) } else { file.size }
       store.first_block <= block < store.sizes().size
@@ -279,7 +262,7 @@ fn write_blocks(edit file: File, edit store: Store, edit links: Table, at: Size,
       store.write(file.blocks[index], offset, part)
     } else {
       block = u32(store.allocate(offset, part))
-      if file.blocks.last() is some(previous) { links.set(previous, block.le_bytes()) }
+      if file.blocks.last() is some(previous) { set_link(edit links, previous, block) }
       file.blocks.push(block)
     }
   }
@@ -288,10 +271,12 @@ fn write_blocks(edit file: File, edit store: Store, edit links: Table, at: Size,
 }
 
 fn cut_blocks(edit file: File, edit store: Store, edit links: Table, size: Size) {
-  proved require file.fills(store.sizes(), store.first_block) and size <= file.size
+  proved require file.fills(store.sizes(), store.first_block) and is_chain(links.image, file.blocks)
+  proved require links.entry_size == layout.link_size and size <= file.size
   claim file.owner == old file.owner and file.name == old file.name
   claim file.size == size and file.fills(store.sizes(), store.first_block)
   claim moves_blocks(old file.blocks, (old store).sizes(), file.blocks, store.sizes())
+  claim relinks(old file.blocks, old links.image, file.blocks, links.image)
   claim store.keeps_tables(old store) and links.follows(old links)
 
   kept = blocks_for(size)
@@ -303,26 +288,46 @@ fn cut_blocks(edit file: File, edit store: Store, edit links: Table, size: Size)
         == if file.blocks[kept..kept + done].has(b) { 0 } else { (old store).sizes()[b] }
     }
 
+    invariant relinks(file.blocks[kept..kept + done], old links.image, [], links.image)
+
     store.cut(block, 0)
-    links.abandon(block)
+    abandon_link(edit links, block)
   }
 
   file.blocks.truncate(kept)
   file.size = size
   if file.blocks.last() is some(last) {
     store.cut(last, size - (kept - 1) * block_size)
-    links.abandon(last)
+    abandon_link(edit links, last)
   }
 }
 
 fn link_blocks(edit links: Table, blocks: [u32]) {
-  claim links.follows(old links)
+  proved require links.entry_size == layout.link_size
+  proved require has_no_repeats(blocks)
+    and every block in blocks { link_of(links.image, block) == 0 }
+  claim links.follows(old links) and relinks([], old links.image, blocks, links.image)
 
   for index in 1..blocks.size {
     invariant links.follows(old links)
+      and relinks([], old links.image, blocks[..min(index, blocks.size)], links.image)
 
-    links.set(blocks[index - 1], blocks[index].le_bytes())
+    set_link(edit links, blocks[index - 1], blocks[index])
   }
+}
+
+fn set_link(edit links: Table, block: u32, next: u32) {
+  proved require links.entry_size == layout.link_size
+  claim has_new_link(links, old links, block, next)
+
+  links.set(block, next.le_bytes())
+}
+
+fn abandon_link(edit links: Table, block: u32) {
+  proved require links.entry_size == layout.link_size
+  claim has_new_link(links, old links, block, 0)
+
+  links.abandon(block)
 }
 
 fn mark_in_use(edit in_use: Table, number: Size, is_in_use: Bool) {
@@ -360,6 +365,40 @@ spec fn are_records_of(records: [u8], files: [File?]) -> Bool {
   }
 }
 
+// Whether the links are the files' chains, and otherwise only zeros.
+spec fn are_links_of(links: [u8], files: [File?]) -> Bool {
+  opaque
+  (every entry in files { is_chain(links, blocks_of(entry)) }) and every block: Int {
+    link_of(links, block) == 0 or any entry in files { blocks_of(entry).has(block) }
+  }
+}
+
+// The number in a block's link, which is only 0 if all its bytes are.
+spec fn link_of(links: [u8], block: Int) -> Int {
+  opaque
+  little_endian(entry_in(links, layout.link_size, block))
+}
+
+spec fn has_new_link(links: Table, before: Table, block: Int, next: Int) -> Bool {
+  links.follows(before) and every b: Int {
+    link_of(links.image, b) == if b == block { next } else { link_of(before.image, b) }
+  }
+}
+
+// Whether each of these blocks links to the next, and the last to nothing.
+spec fn is_chain(links: [u8], blocks: [u32]) -> Bool {
+  every index, block in blocks { link_of(links, block) == (blocks.get(index + 1) else 0) }
+}
+
+// Whether a file that went from the blocks `had` to the blocks `has` chained those, cleared the
+// links that it gave up, and left the rest alone.
+spec fn relinks(had: [u32], before: [u8], has: [u32], after: [u8]) -> Bool {
+  is_chain(after, has) and every block: Int {
+    has.has(block)
+      or link_of(after, block) == if had.has(block) { 0 } else { link_of(before, block) }
+  }
+}
+
 pub spec fn Volume.is_flushed(self) -> Bool {
   @in_use.is_flushed() and @slots.is_flushed() and @records.is_flushed() and @links.is_flushed()
 }
@@ -368,16 +407,49 @@ pub spec fn Volume.is_scrubbed(self) -> Bool {
   @slots.is_scrubbed() and @records.is_scrubbed() and @links.is_scrubbed()
 }
 
-// Whether the raw device has only the names, owners and sizes of the files that exist.
-pub spec fn Volume.has_only_live_names(self) -> Bool {
+// Whether the raw device has only the names, owners, sizes and links of the files that exist.
+pub spec fn Volume.has_only_live_entries(self) -> Bool {
   are_slots_of(@store.device.blocks(@layout.slots, @layout.records), @files)
     and are_records_of(@store.device.blocks(@layout.records, @layout.links), @files)
+    and are_links_of(@store.device.blocks(@layout.links, @layout.data), @files)
 }
 
 pub proof fn scrubbing_is_enough(volume: Volume) {
   require volume.is_flushed(), volume.is_scrubbed()
-  claim volume.has_only_live_names()
+  claim volume.has_only_live_entries()
 
   table.is_on_device(volume.slots, volume.store.device)
   table.is_on_device(volume.records, volume.store.device)
+  table.is_on_device(volume.links, volume.store.device)
+}
+
+// If one file's blocks and links change properly, the other files' are still right.
+proof fn change_file(before: Volume, number: Size, entry: File?, store: Store, links: Table) {
+  spec had = blocks_of(before.files[number])
+  spec files = before.files.with_item_at(number, entry)
+
+  require number < before.files.size
+  require if entry is some(file) { file.fills(store.sizes(), before.layout.data) }
+  require moves_blocks(had, before.store.sizes(), blocks_of(entry), store.sizes())
+  require relinks(had, before.links.image, blocks_of(entry), links.image)
+
+  claim accounts_for(files, store.sizes(), before.layout.data) and are_links_of(links.image, files)
+
+  catalog.change_one_file(
+    before.files,
+    before.store.sizes(),
+    number,
+    entry,
+    store.sizes(),
+    before.layout.data,
+  )
+  relink_one_file(before.files, before.links.image, number, entry, links.image)
+}
+
+proof fn relink_one_file(files: [File?], before: [u8], number: Size, entry: File?, after: [u8]) {
+  require number < files.size, are_links_of(before, files)
+  require are_only_in(files, number, blocks_of(files[number])),
+    are_only_in(files, number, blocks_of(entry))
+  require relinks(blocks_of(files[number]), before, blocks_of(entry), after)
+  claim are_links_of(after, files.with_item_at(number, entry))
 }
