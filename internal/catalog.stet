@@ -110,6 +110,18 @@ pub spec fn File.has_record(self, bytes: [u8]) -> Bool {
   layout.is_record(bytes, @size, @blocks.first() else 0, @owner)
 }
 
+// What the device holds for the file.
+pub spec fn File.contents(self, device: Device) -> [u8] {
+  opaque
+
+  claim result.size == @size
+  claim every at in 0..@size {
+    result[at] == device.byte(@blocks.get(at / block_size) else 0, at % block_size)
+  }
+
+  range_list(0, @size).map(at => device.byte(@blocks.get(at / block_size) else 0, at % block_size))
+}
+
 pub spec fn blocks_of(entry: File?) -> [u32] {
   if entry is some(file) { file.blocks } else { [] }
 }

@@ -114,11 +114,15 @@ pub fn Volume.file(self, number: Size) -> read File { existing(@files, number) }
 
 // Returns up to `count` of a file's bytes, starting at `at`.
 pub fn Volume.read(self, number: Size, at: Size, count: Size) -> List<u8> {
+  claim result == part_of(@contents(number), at, count)
+
   file = @file(number)
   end = min(at + count, file.size)
   var bytes = List<u8>(), next = at
   bytes.reserve(max(end - at, 0))
   while next < end {
+    invariant at <= next and bytes == part_of(@contents(number), at, min(next - at, count))
+
     part = @store.contents(file.blocks[next / block_size])[next % block_size..]
     bytes.extend(part.first_items(end - next))
     next += part.size
@@ -129,6 +133,9 @@ pub fn Volume.read(self, number: Size, at: Size, count: Size) -> List<u8> {
 
 // Makes an empty file, and returns its number.
 pub fn Volume.create(edit self, owner: Str, name: Str) -> Size {
+  claim (old @files).get(result) is some(none) and @is_named(result, owner, name)
+  claim @contents(result).size == 0 and @only_changed(old self, result)
+
   number = @unused_numbers.lowest() else panic("the caller checks that a number is unused")
   @unused_numbers.remove(number)
   file = File { owner, name }
@@ -142,6 +149,9 @@ pub fn Volume.create(edit self, owner: Str, name: Str) -> Size {
 
 // Puts `bytes` in a file at `at`, with zeros in any gap after the file's old end.
 pub fn Volume.write(edit self, number: Size, at: Size, bytes: [u8]) {
+  claim @contents(number) == overwritten((old self).contents(number), at, bytes)
+  claim @only_edited(old self, number)
+
   edit file = existing(edit @files, number)
   if bytes.is_empty() and at <= file.size { return }
   write_blocks(edit file, edit @store, edit @links, at, bytes)
@@ -151,6 +161,9 @@ pub fn Volume.write(edit self, number: Size, at: Size, bytes: [u8]) {
 
 // Deletes all but the first `size` bytes of a file. Only its record is rewritten.
 pub fn Volume.truncate(edit self, number: Size, size: Size) {
+  claim @contents(number) == part_of((old self).contents(number), 0, size)
+  claim @only_edited(old self, number)
+
   edit file = existing(edit @files, number)
   if size >= file.size { return }
   cut_blocks(edit file, edit @store, edit @links, size)
@@ -160,6 +173,9 @@ pub fn Volume.truncate(edit self, number: Size, size: Size) {
 
 // The new name takes the old one's slot, so this leaves no remnant.
 pub fn Volume.rename(edit self, number: Size, name: Str) {
+  claim (old @files).get(number) is some(some(was)) and @is_named(number, was.owner, name)
+  claim @contents(number) == (old self).contents(number) and @only_changed(old self, number)
+
   edit file = existing(edit @files, number)
   file.name = name
   @slots.set(number, layout.encode_slot(name))
@@ -168,6 +184,8 @@ pub fn Volume.rename(edit self, number: Size, name: Str) {
 
 // Deletes a file by clearing its bit, which leaves the rest of it as remnants.
 pub fn Volume.remove(edit self, number: Size) {
+  claim @files.get(number) is some(none) and @only_changed(old self, number)
+
   cut_blocks(edit existing(edit @files, number), edit @store, edit @links, 0)
   @slots.abandon(number)
   @records.abandon(number)
@@ -179,12 +197,13 @@ pub fn Volume.remove(edit self, number: Size) {
 
 // Writes the table blocks that have changed.
 pub fn Volume.flush(edit self) {
-  claim @is_flushed()
+  claim @is_flushed() and @keeps_files(old self)
 
   @links.flush(edit @store)
   @records.flush(edit @store)
   @slots.flush(edit @store)
   @in_use.flush(edit @store)
+  proof same_contents(self, old self)
 }
 
 // Scrubs up to `max_writes` blocks, and returns how many. It skips those that the planned writes
@@ -192,6 +211,7 @@ pub fn Volume.flush(edit self) {
 pub fn Volume.scrub(edit self, max_writes: Size, planned: [PlannedWrite]) -> Int {
   proved require @is_flushed()
   claim result <= max_writes and @store.keeps_contents(old @store) and @is_flushed()
+  claim @keeps_files(old self)
   claim if result < max_writes and planned.is_empty() { @store.is_spotless() and @is_scrubbed() }
 
   spared = @spared_by(planned)
@@ -202,6 +222,7 @@ pub fn Volume.scrub(edit self, max_writes: Size, planned: [PlannedWrite]) -> Int
 
   // New blocks get new links. Rather than predict where, leave all the links, which hold no text.
   if spared.free_blocks == 0 { writes += @links.scrub(edit @store, max_writes - writes, []) }
+  proof same_contents(self, old self)
   writes
 }
 
@@ -240,14 +261,29 @@ fn write_blocks(edit file: File, edit store: Store, edit links: Table, at: Size,
   claim moves_blocks(old file.blocks, (old store).sizes(), file.blocks, store.sizes())
   claim relinks(old file.blocks, old links.image, file.blocks, links.image)
   claim store.keeps_tables(old store) and links.follows(old links)
+  claim file.contents(store.device) == overwritten((old file).contents(old store.device), at, bytes)
+  claim only_wrote_to(file.blocks, store.device, old store.device)
 
   end = at + bytes.size
+  spec first = min(at, file.size) / block_size
+  spec wanted = overwritten(file.contents(store.device), at, bytes)
   for index in min(at, file.size) / block_size..blocks_for(end) {
     invariant store.keeps_tables(old store) and links.follows(old links)
     invariant file.blocks.size == max(old file.blocks.size, index)
     invariant (old file.blocks).is_prefix_of(file.blocks) and has_no_repeats(file.blocks)
     invariant moves_blocks(old file.blocks, (old store).sizes(), file.blocks, store.sizes())
     invariant relinks(old file.blocks, old links.image, file.blocks, links.image)
+    invariant only_wrote_to(file.blocks, store.device, old store.device)
+    invariant every i, block in file.blocks {
+      if first <= i < index {
+        every o in 0..block_size {
+          store.device.byte(block, o) == (wanted.get(i * block_size + o) else 0)
+        }
+      } else {
+        store.device.has_same_block(old store.device, block)
+      }
+    }
+
     invariant every i, block in file.blocks {
       size = if i < index { max(file.size, end) } else { file.size }
       store.first_block <= block < store.sizes().size
@@ -278,10 +314,12 @@ fn cut_blocks(edit file: File, edit store: Store, edit links: Table, size: Size)
   claim moves_blocks(old file.blocks, (old store).sizes(), file.blocks, store.sizes())
   claim relinks(old file.blocks, old links.image, file.blocks, links.image)
   claim store.keeps_tables(old store) and links.follows(old links)
+  claim identical(store.device, old store.device) and file.blocks.is_prefix_of(old file.blocks)
 
   kept = blocks_for(size)
   for done, block in file.blocks[kept..] {
     invariant store.keeps_tables(old store) and links.follows(old links)
+    invariant identical(store.device, old store.device)
     invariant store.sizes().size == (old store).sizes().size
     invariant every b in 0..store.sizes().size {
       store.sizes()[b]
@@ -344,6 +382,56 @@ fn existing(files: [File?], number: Size) -> edit File {
 }
 
 // The claims above are written in these terms.
+
+// What the device holds for a file, or nothing if there's no such file.
+pub spec fn Volume.contents(self, number: Int) -> [u8] {
+  if @files.get(number) is some(some(file)) { file.contents(@store.device) } else { [] }
+}
+
+// Up to `count` bytes of a text, starting at `at`.
+pub spec fn part_of(text: [u8], at: Size, count: Int) -> [u8] {
+  text[min(at, text.size)..min(at + max(count, 0), text.size)]
+}
+
+// A text that's been cut to this size, or extended to it with zeros.
+pub spec fn resized(text: [u8], size: Size) -> [u8] {
+  if size <= text.size { text[..size] } else { text + repeated_byte(0, size - text.size) }
+}
+
+// A text with `bytes` put at `at`, and zeros in any gap before them.
+pub spec fn overwritten(text: [u8], at: Size, bytes: [u8]) -> [u8] {
+  resized(text, at) + bytes + text[min(at + bytes.size, text.size)..]
+}
+
+pub spec fn Volume.is_named(self, number: Int, owner: Str, name: Str) -> Bool {
+  @files.get(number) is some(some(file)) and file.owner == owner and file.name == name
+}
+
+// Whether every file is just as it was.
+pub spec fn Volume.keeps_files(self, before: Volume) -> Bool {
+  identical(@files, before.files)
+    and every number: Int { @contents(number) == before.contents(number) }
+}
+
+// Whether every file but this one is just as it was.
+pub spec fn Volume.only_changed(self, before: Volume, number: Int) -> Bool {
+  @files.size == before.files.size and every other in 0..@files.size {
+    other == number
+      or (identical(@files[other], before.files[other])
+        and @contents(other) == before.contents(other))
+  }
+}
+
+// Whether nothing has changed but this file's contents.
+pub spec fn Volume.only_edited(self, before: Volume, number: Int) -> Bool {
+  @only_changed(before, number)
+    and before.files.get(number) is some(some(was))
+    and @is_named(number, was.owner, was.name)
+}
+
+spec fn only_wrote_to(blocks: [u32], device: Device, before: Device) -> Bool {
+  every block: Int { blocks.has(block) or device.has_same_block(before, block) }
+}
 
 // Whether each slot has the name of the file with its number, or else only zeros.
 spec fn are_slots_of(slots: [u8], files: [File?]) -> Bool {
@@ -433,6 +521,14 @@ proof fn change_file(before: Volume, number: Size, entry: File?, store: Store, l
   require moves_blocks(had, before.store.sizes(), blocks_of(entry), store.sizes())
   require relinks(had, before.links.image, blocks_of(entry), links.image)
 
+  require only_wrote_to(blocks_of(entry), store.device, before.store.device)
+
+  claim every other in 0..files.size {
+    if other != number and before.files[other] is some(file) {
+      file.contents(store.device) == file.contents(before.store.device)
+    }
+  }
+
   claim accounts_for(files, store.sizes(), before.layout.data) and are_links_of(links.image, files)
 
   catalog.change_one_file(
@@ -452,4 +548,9 @@ proof fn relink_one_file(files: [File?], before: [u8], number: Size, entry: File
     are_only_in(files, number, blocks_of(entry))
   require relinks(blocks_of(files[number]), before, blocks_of(entry), after)
   claim are_links_of(after, files.with_item_at(number, entry))
+}
+
+proof fn same_contents(volume: Volume, before: Volume) {
+  require identical(volume.files, before.files), volume.store.keeps_contents(before.store)
+  claim volume.keeps_files(before)
 }
