@@ -6,9 +6,9 @@
 pub module
 
 import ./device { Device }
-import ./internal/catalog { Catalog }
+import ./internal/catalog { Catalog, has_unique_names, number_of }
 import ./internal/layout { Layout, blocks_for }
-import ./internal/volume { PlannedWrite, Volume }
+import ./internal/volume { PlannedWrite, Volume, part_of }
 
 // The longest names that the device's format has room for, in bytes.
 pub const max_name_size = layout.max_name_size
@@ -68,6 +68,23 @@ pub type FileSystem { volume: Volume, session: Session? = none }
   // Each call's changes are on the device when it returns.
   claim @volume.is_flushed()
 
+  // A session finds all of its learner's files, and nobody else's.
+  claim has_unique_names(@volume.files)
+  claim if @session is some(session) {
+    every name: Text {
+      session.numbers.get(name) == number_of(@volume.files, session.learner, name)
+    }
+  }
+
+  // No call creates, changes or deletes a file of anyone but the learner who's signed in.
+  claim every pub method {
+    every owner: Text {
+      every name: Text {
+        (old self).learner() == owner or @file_of(owner, name) == (old self).file_of(owner, name)
+      }
+    }
+  }
+
 // Makes an empty file system, with room for `max_files` files among all the learners. Whatever
 // the device held before is tracked as remnants.
 pub fn FileSystem.format(take device: Device, max_files: u32) -> FileSystem fails Problem {
@@ -102,11 +119,19 @@ pub fn FileSystem.scrub_writes(self) -> Size { @volume.store.scrub_writes }
 
 // Starts a learner's turn. It's up to the caller to check that they are who they say.
 pub fn FileSystem.sign_in(edit self, learner: Str) fails Problem {
+  claim succeeds == ((old self).learner() is none and 1 <= learner.size <= max_learner_size)
+  claim if succeeds { @learner() == learner }
+
   if @session is not none { fail :already_signed_in }
   if not 1 <= learner.size <= max_learner_size { fail :bad_learner }
 
   var numbers = Map<Text, Size>()
   for number, entry in @volume.files {
+    invariant every name: Text {
+      numbers.get(name)
+        == if number_of(@volume.files, learner, name) is some(n) and n < number { n } else { none }
+    }
+
     if entry is some(file) and file.owner == learner { numbers[file.name] = number }
   }
 
@@ -157,15 +182,30 @@ pub fn FileSystem.plan_write(edit self, name: Str, size: Size) fails Problem {
 
 // Returns the names of the learner's files, in the order of their bytes.
 pub fn FileSystem.list(self) -> List<Text> fails Problem {
+  claim succeeds == (@learner() is not none)
+  claim if succeeds {
+    every name: Text { result.has(name) == (@file(name) is not none) }
+  }
+
   session = @session else fail :not_signed_in
   session.numbers.keys().sorted()
 }
 
-pub fn FileSystem.size(self, name: Str) -> Size fails Problem { @volume.file(@find(name)).size }
+pub fn FileSystem.size(self, name: Str) -> Size fails Problem {
+  claim if @file(name) is some(text) { succeeds and result == text.size } else { fails }
+
+  @volume.file(@find(name)).size
+}
 
 // Returns a file's bytes, or up to `count` of them starting at `at`.
 pub fn FileSystem.read(self, name: Str, at: Size = 0, count: Size? = none) -> List<u8>
     fails Problem {
+  claim if @file(name) is some(text) {
+    succeeds and result == part_of(text, at, count else text.size)
+  } else {
+    fails
+  }
+
   number = @find(name)
   @volume.read(number, at, count else @volume.file(number).size)
 }
@@ -256,3 +296,16 @@ fn check_space(volume: Volume, number: Size?, size: Int) fails Problem {
   held = if number is some(existing) { volume.file(existing).blocks.size } else { 0 }
   if blocks_for(size) - held > volume.store.free_blocks() { fail :no_space }
 }
+
+// The claims above are written in these terms.
+
+// Who is signed in.
+pub spec fn FileSystem.learner(self) -> Text? { @session?.learner }
+
+// What the device holds for a learner's file, or none if they have no file with this name.
+pub spec fn FileSystem.file_of(self, owner: Str, name: Str) -> [u8]? {
+  @volume.contents(try number_of(@volume.files, owner, name))
+}
+
+// The same, for the learner who's signed in. It's none if nobody is.
+pub spec fn FileSystem.file(self, name: Str) -> [u8]? { @file_of(try @learner(), name) }

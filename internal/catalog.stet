@@ -33,7 +33,7 @@ MountError is Shown {
 }
 
 pub fn Catalog.empty(plan: Layout) -> Catalog {
-  claim result.is_sound()
+  claim result.is_sound() and every entry in result.files { entry is none }
 
   Catalog {
     layout: plan,
@@ -43,7 +43,7 @@ pub fn Catalog.empty(plan: Layout) -> Catalog {
 }
 
 pub fn Catalog.read(device: Device) -> Catalog fails MountError {
-  claim if succeeds { result.is_sound() }
+  claim if succeeds { result.is_sound() and has_unique_names(result.files) }
 
   if not device.bytes.starts_with(layout.magic) { fail :not_formatted }
   plan = Layout.decode(device.read(0)) else fail :damaged
@@ -56,6 +56,11 @@ pub fn Catalog.read(device: Device) -> Catalog fails MountError {
   var catalog = Catalog.empty(plan), names = Set<(Text, Text)>()
   for number in 0..nonzero_size(in_use) * 8 {
     invariant catalog.is_sound() and catalog.layout == plan
+    invariant has_unique_names(catalog.files)
+    invariant every entry in catalog.files {
+      if entry is some(file) { names.has((file.owner, file.name)) }
+    }
+
     invariant every later in number..catalog.files.size { catalog.files[later] is none }
 
     if ((in_use[number / 8] >> (number % 8)) & 1) == 0 { continue }
@@ -124,6 +129,30 @@ pub spec fn File.contents(self, device: Device) -> [u8] {
 
 pub spec fn blocks_of(entry: File?) -> [u32] {
   if entry is some(file) { file.blocks } else { [] }
+}
+
+pub spec fn is_named(entry: File?, owner: Str, name: Str) -> Bool {
+  entry is some(file) and file.owner == owner and file.name == name
+}
+
+// The number of a learner's file with this name.
+pub spec fn number_of(files: [File?], owner: Str, name: Str) -> Int? {
+  opaque
+
+  claim if result is some(number) {
+    0 <= number < files.size and is_named(files[number], owner, name)
+  } else {
+    every entry in files { not is_named(entry, owner, name) }
+  }
+
+  files.find_where(entry => is_named(entry, owner, name))
+}
+
+// Whether no learner has two files with the same name.
+pub spec fn has_unique_names(files: [File?]) -> Bool {
+  every number, entry in files {
+    if entry is some(file) { number_of(files, file.owner, file.name) == number }
+  }
 }
 
 pub spec fn has_no_repeats(blocks: [u32]) -> Bool {

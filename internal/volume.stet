@@ -54,7 +54,7 @@ pub type Volume {
 
 // Makes a volume with no files. Whatever the device held before becomes remnants.
 pub fn Volume.format(take device: Device, plan: Layout) -> Volume {
-  claim result.is_flushed()
+  claim result.is_flushed() and every entry in result.files { entry is none }
 
   device.write(0, plan.header())
   for block in plan.in_use..plan.slots {
@@ -68,7 +68,7 @@ pub fn Volume.format(take device: Device, plan: Layout) -> Volume {
 // found by comparing the device with what those files account for.
 pub fn Volume.open(take device: Device, take catalog: Catalog) -> Volume {
   proved require catalog.is_sound()
-  claim result.is_flushed()
+  claim result.is_flushed() and identical(result.files, catalog.files)
 
   Catalog { layout: plan, files, used } = take catalog
   var in_use = Table.new(plan.in_use, plan.slots, 1)
@@ -404,7 +404,7 @@ pub spec fn overwritten(text: [u8], at: Size, bytes: [u8]) -> [u8] {
 }
 
 pub spec fn Volume.is_named(self, number: Int, owner: Str, name: Str) -> Bool {
-  @files.get(number) is some(some(file)) and file.owner == owner and file.name == name
+  @files.get(number) is some(entry) and catalog.is_named(entry, owner, name)
 }
 
 // Whether every file is just as it was.
