@@ -5,10 +5,10 @@
 
 pub module
 
-import ./device { Device }
+import ./device { Device, block_size }
 import ./internal/catalog { Catalog, has_unique_names, number_of }
 import ./internal/layout { Layout, blocks_for }
-import ./internal/volume { PlannedWrite, Volume, part_of }
+import ./internal/volume { PlannedWrite, Volume, overwritten, part_of, resized }
 
 // The longest names that the device's format has room for, in bytes.
 pub const max_name_size = layout.max_name_size
@@ -76,6 +76,11 @@ pub type FileSystem { volume: Volume, session: Session? = none }
     }
   }
 
+  // A call that's refused changes nothing.
+  claim every pub method {
+    if fails { identical(self, old self) }
+  }
+
   // No call creates, changes or deletes a file of anyone but the learner who's signed in.
   claim every pub method {
     every owner: Text {
@@ -120,7 +125,7 @@ pub fn FileSystem.scrub_writes(self) -> Size { @volume.store.scrub_writes }
 // Starts a learner's turn. It's up to the caller to check that they are who they say.
 pub fn FileSystem.sign_in(edit self, learner: Str) fails Problem {
   claim succeeds == ((old self).learner() is none and 1 <= learner.size <= max_learner_size)
-  claim if succeeds { @learner() == learner }
+  claim if succeeds { @learner() == learner and @keeps_files(old self) }
 
   if @session is not none { fail :already_signed_in }
   if not 1 <= learner.size <= max_learner_size { fail :bad_learner }
@@ -142,7 +147,7 @@ pub fn FileSystem.sign_in(edit self, learner: Str) fails Problem {
 // writes that took.
 pub fn FileSystem.sign_out(edit self) -> ignorable Int {
   claim @session is none and @volume.store.is_spotless() and @volume.has_only_live_entries()
-  claim @volume.store.keeps_contents(old @volume.store)
+  claim @volume.store.keeps_contents(old @volume.store) and @keeps_files(old self)
 
   @session = none
   var writes = 0
@@ -159,7 +164,8 @@ pub fn FileSystem.sign_out(edit self) -> ignorable Int {
 // Call this when the computer has nothing else to do. It scrubs with at most `max_writes` writes,
 // and returns how many it made. Fewer than that means that there's no more to do for now.
 pub fn FileSystem.idle(edit self, max_writes: Size) -> ignorable Int {
-  claim @volume.store.keeps_contents(old @volume.store)
+  claim @volume.store.keeps_contents(old @volume.store) and @keeps_files(old self)
+  claim result <= max_writes and @learner() == (old self).learner()
 
   var planned = List<PlannedWrite>()
   if @session is some(session) {
@@ -174,6 +180,8 @@ pub fn FileSystem.idle(edit self, max_writes: Size) -> ignorable Int {
 // skips the blocks that this will overwrite. The plan ends when the file is saved or written that
 // far, or at sign-out, and a size of 0 cancels it. It doesn't hold the space against other writes.
 pub fn FileSystem.plan_write(edit self, name: Str, size: Size) fails Problem {
+  claim identical(@volume, old @volume) and @learner() == (old self).learner()
+
   edit session = @session else fail :not_signed_in
   check_name(name)
   check_space(@volume, session.numbers.get(name), size)
@@ -212,6 +220,15 @@ pub fn FileSystem.read(self, name: Str, at: Size = 0, count: Size? = none) -> Li
 
 // Creates a file, or replaces its contents. The blocks that it already has are written over.
 pub fn FileSystem.save(edit self, name: Str, bytes: [u8]) fails Problem {
+  spec before = old self
+
+  claim succeeds
+    == (before.learner() is not none
+      and is_valid_name(name)
+      and before.has_room(name, bytes.size)
+      and (before.file(name) is not none or before.volume.unused_numbers.size > 0))
+  claim if succeeds { @file(name) == bytes and @only_changed(before, [name]) }
+
   edit session = @session else fail :not_signed_in
   check_name(name)
   existing = session.numbers.get(name)
@@ -229,6 +246,17 @@ pub fn FileSystem.save(edit self, name: Str, bytes: [u8]) fails Problem {
 // Puts `bytes` in a file at `at`. If that's past the file's end, the gap reads as zeros. Writing no
 // bytes changes nothing, wherever it's done.
 pub fn FileSystem.write(edit self, name: Str, at: Size, bytes: [u8]) fails Problem {
+  spec before = old self
+
+  claim succeeds
+    == (before.file(name) is not none
+      and (bytes.is_empty() or before.has_room(name, at + bytes.size)))
+  claim if succeeds and before.file(name) is some(text) {
+    @file(name) == if bytes.is_empty() { text } else { overwritten(text, at, bytes) }
+  }
+
+  claim @only_changed(before, [name])
+
   number = @find(name)
   if bytes.is_empty() { return }
   check_space(@volume, number, at + bytes.size)
@@ -238,11 +266,24 @@ pub fn FileSystem.write(edit self, name: Str, at: Size, bytes: [u8]) fails Probl
 }
 
 pub fn FileSystem.append(edit self, name: Str, bytes: [u8]) fails Problem {
+  spec before = old self
+
+  claim succeeds
+    == (before.file(name) is some(text) and before.has_room(name, text.size + bytes.size))
+  claim if succeeds and before.file(name) is some(text) { @file(name) == text + bytes }
+  claim @only_changed(before, [name])
+
   @write(name, @size(name), bytes)
 }
 
 // Cuts a file short, or extends it with zeros.
 pub fn FileSystem.resize(edit self, name: Str, size: Size) fails Problem {
+  spec before = old self
+
+  claim succeeds == (before.file(name) is not none and before.has_room(name, size))
+  claim if succeeds and before.file(name) is some(text) { @file(name) == resized(text, size) }
+  claim @only_changed(before, [name])
+
   number = @find(name)
   check_space(@volume, number, size)
   if size < @volume.file(number).size {
@@ -257,6 +298,18 @@ pub fn FileSystem.resize(edit self, name: Str, size: Size) fails Problem {
 
 // Gives a file a new name, which no other file of the learner's may have.
 pub fn FileSystem.rename(edit self, name: Str, new_name: Str) fails Problem {
+  spec before = old self
+
+  claim succeeds
+    == (before.file(name) is not none
+      and is_valid_name(new_name)
+      and (new_name == name or before.file(new_name) is none))
+  claim if succeeds {
+    @file(new_name) == before.file(name) and (new_name == name or @file(name) is none)
+  }
+
+  claim @only_changed(before, [name, new_name])
+
   edit session = @session else fail :not_signed_in
   number = session.numbers.get(name) else fail :not_found
   check_name(new_name)
@@ -269,6 +322,9 @@ pub fn FileSystem.rename(edit self, name: Str, new_name: Str) fails Problem {
 }
 
 pub fn FileSystem.remove(edit self, name: Str) fails Problem {
+  claim succeeds == ((old self).file(name) is not none)
+  claim @file(name) is none and @only_changed(old self, [name])
+
   edit session = @session else fail :not_signed_in
   number = session.numbers.swap_remove(name) else fail :not_found
   @volume.remove(number)
@@ -309,3 +365,23 @@ pub spec fn FileSystem.file_of(self, owner: Str, name: Str) -> [u8]? {
 
 // The same, for the learner who's signed in. It's none if nobody is.
 pub spec fn FileSystem.file(self, name: Str) -> [u8]? { @file_of(try @learner(), name) }
+
+// Whether every learner has just the files that they had.
+pub spec fn FileSystem.keeps_files(self, before: FileSystem) -> Bool {
+  every owner: Text {
+    every name: Text { @file_of(owner, name) == before.file_of(owner, name) }
+  }
+}
+
+// Whether the same learner is signed in, and their files with other names are as they were.
+pub spec fn FileSystem.only_changed(self, before: FileSystem, names: [Str]) -> Bool {
+  @learner() == before.learner()
+    and every name: Text { names.has(name) or @file(name) == before.file(name) }
+}
+
+pub spec fn is_valid_name(name: Str) -> Bool { 1 <= name.size <= max_name_size }
+
+// Whether this many bytes would fit in the free blocks and those that the file already has.
+pub spec fn FileSystem.has_room(self, name: Str, size: Int) -> Bool {
+  size <= (@free_blocks() + (@file(name)?.size else 0).ceil_div(block_size)) * block_size
+}
