@@ -146,7 +146,7 @@ pub fn FileSystem.sign_in(edit self, learner: Str) fails Problem {
 // Ends the learner's turn, if there is one, and scrubs every remnant that's left. Returns how many
 // writes that took.
 pub fn FileSystem.sign_out(edit self) -> ignorable Int {
-  claim @session is none and @volume.store.is_spotless() and @volume.has_only_live_entries()
+  claim @session is none and @volume.store.is_spotless() and @volume.has_no_leftovers()
   claim @volume.store.keeps_contents(old @volume.store) and @keeps_files(old self)
 
   @session = none

@@ -33,7 +33,9 @@ MountError is Shown {
 }
 
 pub fn Catalog.empty(plan: Layout) -> Catalog {
-  claim result.is_sound() and every entry in result.files { entry is none }
+  claim result.layout == plan
+    and result.is_sound()
+    and every entry in result.files { entry is none }
 
   Catalog {
     layout: plan,
@@ -44,6 +46,7 @@ pub fn Catalog.empty(plan: Layout) -> Catalog {
 
 pub fn Catalog.read(device: Device) -> Catalog fails MountError {
   claim if succeeds { result.is_sound() and has_unique_names(result.files) }
+  claim if succeeds { result.is_on(device) }
 
   if not device.bytes.starts_with(layout.magic) { fail :not_formatted }
   plan = Layout.decode(device.read(0)) else fail :damaged
@@ -59,6 +62,10 @@ pub fn Catalog.read(device: Device) -> Catalog fails MountError {
     invariant has_unique_names(catalog.files)
     invariant every entry in catalog.files {
       if entry is some(file) { names.has((file.owner, file.name)) }
+    }
+
+    invariant every n in 0..number {
+      layout.has_bit(in_use, n) == (catalog.files.get(n) is some(some(_)))
     }
 
     invariant every later in number..catalog.files.size { catalog.files[later] is none }
@@ -190,6 +197,20 @@ pub spec fn accounts_for(files: [File?], sizes: [Int], data: Int) -> Bool {
 }
 
 pub spec fn Catalog.is_sound(self) -> Bool { accounts_for(@files, @used, @layout.data) }
+
+// Whether the device has this catalog's header, and the bits of just its files.
+pub spec fn Catalog.is_on(self, device: Device) -> Bool {
+  @layout.is_in_order()
+    and @layout.block_count == device.block_count()
+    and @layout.heads(device)
+    and are_bits_of(device.blocks(@layout.in_use, @layout.slots), @files)
+}
+
+pub spec fn are_bits_of(bits: [u8], files: [File?]) -> Bool {
+  every number: Int {
+    layout.has_bit(bits, number) == (files.get(number) is some(some(_)))
+  }
+}
 
 // Whether a file that went from the blocks `had` to the blocks `has` only took free ones, freed
 // those that it gave up, and left the rest alone.

@@ -8,7 +8,7 @@
 //     links     for each block, the block that comes after it in its file (4 bytes)
 //     data      the files' contents
 
-import ../device { block_size }
+import ../device { Device, block_size }
 
 pub const magic = "LEFTOVR1"
 pub const slot_size = 256
@@ -33,6 +33,10 @@ pub data Layout {
 
 // Returns none if the tables would leave no block for data.
 pub fn Layout.plan(block_count: u32, max_files: u32) -> Layout? {
+  claim if result is some(plan) {
+    plan.is_in_order() and plan.block_count == block_count and plan.max_files == max_files
+  }
+
   in_use = 1
   slots = in_use + blocks_for(Int(max_files).ceil_div(8))
   records = slots + blocks_for(Int(max_files) * slot_size)
@@ -46,6 +50,9 @@ pub fn Layout.plan(block_count: u32, max_files: u32) -> Layout? {
 pub fn blocks_for(size: Int) -> Int { size.ceil_div(block_size) }
 
 pub fn Layout.header(self) -> List<u8> {
+  claim result.size == 16
+    and every at in 0..block_size { (result.get(at) else 0) == @header_byte(at) }
+
   concat([magic, @block_count.le_bytes(), @max_files.le_bytes()])
 }
 
@@ -104,6 +111,26 @@ fn load_name(field: [u8]) -> Str? {
 
 // Claims about the format are written in these terms, which account for each byte of an entry.
 
+// Whether the parts follow the header, with no block between them.
+pub spec fn Layout.is_in_order(self) -> Bool {
+  1 == @in_use <= @slots <= @records <= @links <= @data < @block_count
+}
+
+// Whether the first block has the magic text, this layout's two numbers, and then only zeros.
+pub spec fn Layout.heads(self, device: Device) -> Bool {
+  every at in 0..block_size { device.byte(0, at) == @header_byte(at) }
+}
+
+spec fn Layout.header_byte(self, at: Int) -> u8 {
+  opaque
+  (magic.bytes + @block_count.le_bytes() + @max_files.le_bytes()).get(at) else 0
+}
+
+pub spec fn has_bit(bytes: [u8], number: Int) -> Bool {
+  opaque
+  0 <= number < bytes.size * 8 and ((bytes[number / 8] >> (number % 8)) & 1) == 1
+}
+
 // Whether a field holds the size of this name, the name, and then only zeros.
 pub spec fn spells(field: [u8], name: [u8]) -> Bool {
   opaque
@@ -118,4 +145,16 @@ pub spec fn is_record(bytes: [u8], size: Int, first_block: Int, owner: [u8]) -> 
     and little_endian(bytes[..8]) == size
     and little_endian(bytes[8..12]) == first_block
     and spells(bytes[12..], owner)
+}
+
+pub proof fn same_bits(a: [u8], b: [u8]) {
+  require a.size == b.size, every number: Int { has_bit(a, number) == has_bit(b, number) }
+  require a.size <= 1 << 56
+  claim a == b
+
+  prove every at in 0..a.size { a[at] == b[at] } by {
+    prove every bit in 0..8 { ((a[at] >> bit) & 1) == ((b[at] >> bit) & 1) } by {
+      prove has_bit(a, at * 8 + bit) == has_bit(b, at * 8 + bit)
+    }
+  }
 }

@@ -18,7 +18,7 @@ pub type Table {
   // The blocks that the next flush will write.
   changed: NumberSet = NumberSet.new(),
   // The blocks that hold remnants, and how many entries of each block are remnants.
-  stale: NumberSet = NumberSet.new(),
+  pub readonly stale: NumberSet = NumberSet.new(),
   remnants: List<u16>,
 }
   claim @image.size == @remnants.size * block_size and block_size % @entry_size == 0
@@ -53,6 +53,7 @@ fn Table.block_of(self, entry: Size) -> Size { entry * @entry_size / block_size 
 pub fn Table.set(edit self, entry: Size, bytes: [u8]) {
   require bytes.size == @entry_size
   claim @entry(entry) == bytes and @only_changed(old self, entry)
+  claim identical(@stale, old @stale)
 
   if @get(entry) == bytes { return }
   spec before = @image
@@ -78,8 +79,18 @@ pub fn Table.abandon(edit self, entry: Size) {
 // be remnants.
 pub fn Table.find_remnants(edit self, device: Device) {
   claim @keeps_entries(old self) and @tracks(device) and @is_flushed()
+  claim if device.blocks(@first_block, @end_block()) == @image { @is_scrubbed() }
 
   for block in 0..@remnants.size {
+    invariant @keeps_entries(old self)
+    invariant every n in 0..block {
+      not @changed.has(n) and (@stale.has(n) or @is_written(device, n))
+    }
+
+    invariant if device.blocks(@first_block, @end_block()) == @image {
+      every n in 0..block { not @stale.has(n) }
+    }
+
     @note_written(block)
     found = device.read(@first_block + block)
     wanted = @image.chunk(block, block_size)
@@ -100,8 +111,12 @@ pub fn Table.flush(edit self, edit store: Store) {
   proved require @tracks(store.device)
   claim @keeps_entries(old self) and @tracks(store.device) and @is_flushed()
   claim @only_wrote_here(store, old store)
+  claim if (old self).is_scrubbed() { @is_scrubbed() }
 
   while @changed.lowest() is some(block) {
+    invariant @keeps_entries(old self) and @tracks(store.device)
+    invariant @only_wrote_here(store, old store)
+
     store.write_table(@first_block + block, @image.chunk(block, block_size))
     @note_written(block)
   }

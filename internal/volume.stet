@@ -1,9 +1,9 @@
 // Every learner's files, by number. Callers check names, owners and space first, and flush once
 // they've made a change.
 
-import ../device { Device, block_size }
+import ../device { Device, block_size, same_blocks }
 import ./catalog {
-  Catalog, File, accounts_for, are_only_in, blocks_of, has_no_repeats, moves_blocks,
+  Catalog, File, accounts_for, are_bits_of, are_only_in, blocks_of, has_no_repeats, moves_blocks,
 }
 import ./layout { Layout, blocks_for }
 import ./number_set { NumberSet }
@@ -32,6 +32,7 @@ pub type Volume {
   pub readonly files: List<File?>,
   pub readonly unused_numbers: NumberSet,
 }
+  claim @layout.is_in_order() and @layout.block_count == @store.sizes().size
   claim @store.first_block == @layout.data and @in_use.covers(@layout.in_use, @layout.slots, 1)
   claim @slots.covers(@layout.slots, @layout.records, layout.slot_size)
   claim @records.covers(@layout.records, @layout.links, layout.record_size)
@@ -50,15 +51,24 @@ pub type Volume {
 
   // What the tables should hold is the files that exist, and nothing else.
   claim are_slots_of(@slots.image, @files) and are_records_of(@records.image, @files)
-  claim are_links_of(@links.image, @files)
+  claim are_links_of(@links.image, @files) and are_bits_of(@in_use.image, @files)
+
+  // The header and the bits are never scrubbed, since they never hold remnants.
+  claim @layout.heads(@store.device) and @in_use.is_scrubbed()
 
 // Makes a volume with no files. Whatever the device held before becomes remnants.
 pub fn Volume.format(take device: Device, plan: Layout) -> Volume {
+  proved require plan.is_in_order() and plan.block_count == device.block_count()
   claim result.is_flushed() and every entry in result.files { entry is none }
 
   device.write(0, plan.header())
   for block in plan.in_use..plan.slots {
+    invariant plan.heads(device) and device.block_count() == plan.block_count
+    invariant is_blank(device.blocks(plan.in_use, block))
+
+    spec before = device
     if nonzero_size(device.read(block)) > 0 { device.write(block, []) }
+    proof same_blocks(device, before, plan.in_use, block)
   }
 
   Volume.open(device, Catalog.empty(plan))
@@ -67,7 +77,7 @@ pub fn Volume.format(take device: Device, plan: Layout) -> Volume {
 // Takes over a device that has the catalog's files. Nothing is stored about remnants, so they're
 // found by comparing the device with what those files account for.
 pub fn Volume.open(take device: Device, take catalog: Catalog) -> Volume {
-  proved require catalog.is_sound()
+  proved require catalog.is_sound() and catalog.is_on(device)
   claim result.is_flushed() and identical(result.files, catalog.files)
 
   Catalog { layout: plan, files, used } = take catalog
@@ -84,6 +94,7 @@ pub fn Volume.open(take device: Device, take catalog: Catalog) -> Volume {
     invariant are_slots_of(slots.image, files[..number])
     invariant are_records_of(records.image, files[..number])
     invariant are_links_of(links.image, files[..number])
+    invariant are_bits_of(in_use.image, files[..number])
     invariant every n: Int {
       unused_numbers.has(n) == (files[..number].get(n) is some(none))
     }
@@ -101,6 +112,7 @@ pub fn Volume.open(take device: Device, take catalog: Catalog) -> Volume {
     }
   }
 
+  proof layout.same_bits(in_use.image, device.blocks(plan.in_use, plan.slots))
   in_use.find_remnants(device)
   slots.find_remnants(device)
   records.find_remnants(device)
@@ -369,7 +381,12 @@ fn abandon_link(edit links: Table, block: u32) {
 }
 
 fn mark_in_use(edit in_use: Table, number: Size, is_in_use: Bool) {
-  claim in_use.follows(old in_use)
+  proved require in_use.entry_size == 1
+  claim in_use.follows(old in_use) and identical(in_use.stale, old in_use.stale)
+  claim every n: Int {
+    layout.has_bit(in_use.image, n)
+      == if n == number { is_in_use } else { layout.has_bit(old in_use.image, n) }
+  }
 
   bits = in_use.get(number / 8)[0]
   bit = u8(1) << (number % 8)
@@ -495,17 +512,36 @@ pub spec fn Volume.is_scrubbed(self) -> Bool {
   @slots.is_scrubbed() and @records.is_scrubbed() and @links.is_scrubbed()
 }
 
-// Whether the raw device has only the names, owners, sizes and links of the files that exist.
-pub spec fn Volume.has_only_live_entries(self) -> Bool {
-  are_slots_of(@store.device.blocks(@layout.slots, @layout.records), @files)
-    and are_records_of(@store.device.blocks(@layout.records, @layout.links), @files)
-    and are_links_of(@store.device.blocks(@layout.links, @layout.data), @files)
+// Whether each byte of the raw device is a zero, the header's, or part of a file that exists.
+pub spec fn Volume.has_no_leftovers(self) -> Bool {
+  device = @store.device
+  @layout.is_in_order()
+    and @layout.block_count == device.block_count()
+    and @layout.heads(device)
+    and are_bits_of(device.blocks(@layout.in_use, @layout.slots), @files)
+    and are_slots_of(device.blocks(@layout.slots, @layout.records), @files)
+    and are_records_of(device.blocks(@layout.records, @layout.links), @files)
+    and are_links_of(device.blocks(@layout.links, @layout.data), @files)
+    and every block in @layout.data..@layout.block_count {
+      every offset in 0..block_size {
+        device.byte(block, offset) == 0 or is_in_a_file(@files, block, offset)
+      }
+    }
+}
+
+spec fn is_in_a_file(files: [File?], block: Int, offset: Int) -> Bool {
+  any entry in files {
+    entry is some(file) and any index, held in file.blocks {
+      held == block and index * block_size + offset < file.size
+    }
+  }
 }
 
 pub proof fn scrubbing_is_enough(volume: Volume) {
-  require volume.is_flushed(), volume.is_scrubbed()
-  claim volume.has_only_live_entries()
+  require volume.is_flushed(), volume.is_scrubbed(), volume.store.is_spotless()
+  claim volume.has_no_leftovers()
 
+  table.is_on_device(volume.in_use, volume.store.device)
   table.is_on_device(volume.slots, volume.store.device)
   table.is_on_device(volume.records, volume.store.device)
   table.is_on_device(volume.links, volume.store.device)
