@@ -81,6 +81,9 @@ pub type FileSystem { volume: Volume, session: Session? = none }
     if fails { identical(self, old self) }
   }
 
+  // A block that's given to a file holds nothing from before.
+  claim every pub method { @volume.gave_clean_blocks(old @volume) }
+
   // No call creates, changes or deletes a file of anyone but the learner who's signed in.
   claim every pub method {
     every owner: Text {
@@ -239,6 +242,7 @@ pub fn FileSystem.save(edit self, name: Str, bytes: [u8]) fails Problem {
   session.numbers[name] = number
   _ = session.plans.swap_remove(name)
   @volume.truncate(number, bytes.size)
+  prove @volume.gave_no_blocks(old @volume)
   @volume.write(number, 0, bytes)
   @volume.flush()
 }

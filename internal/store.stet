@@ -271,11 +271,13 @@ pub spec fn Store.only_wrote(self, before: Store, block: Int) -> Bool {
   }
 }
 
-// Whether every data block holds only zeros after its contents, and so every free one only zeros.
+// Whether a block holds only zeros after its contents, and so only zeros if it's free.
+pub spec fn Store.is_clean(self, block: Int) -> Bool {
+  every offset in (@sizes().get(block) else 0)..block_size { @device.byte(block, offset) == 0 }
+}
+
 pub spec fn Store.is_spotless(self) -> Bool {
-  every block in @first_block..@sizes().size {
-    every offset in @sizes()[block]..block_size { @device.byte(block, offset) == 0 }
-  }
+  every block in @first_block..@sizes().size { @is_clean(block) }
 }
 
 // Whether every data block has the contents that it had.

@@ -146,7 +146,9 @@ pub fn Volume.read(self, number: Size, at: Size, count: Size) -> List<u8> {
 // Makes an empty file, and returns its number.
 pub fn Volume.create(edit self, owner: Str, name: Str) -> Size {
   claim (old @files).get(result) is some(none) and @is_named(result, owner, name)
-  claim @contents(result).size == 0 and @only_changed(old self, result)
+  claim @contents(result).size == 0
+    and @only_changed(old self, result)
+    and @gave_no_blocks(old self)
 
   number = @unused_numbers.lowest() else panic("the caller checks that a number is unused")
   @unused_numbers.remove(number)
@@ -163,6 +165,9 @@ pub fn Volume.create(edit self, owner: Str, name: Str) -> Size {
 pub fn Volume.write(edit self, number: Size, at: Size, bytes: [u8]) {
   claim @contents(number) == overwritten((old self).contents(number), at, bytes)
   claim @only_edited(old self, number)
+  claim every earlier: Volume {
+    if (old self).gave_no_blocks(earlier) { @gave_clean_blocks(earlier) }
+  }
 
   edit file = existing(edit @files, number)
   if bytes.is_empty() and at <= file.size { return }
@@ -174,7 +179,7 @@ pub fn Volume.write(edit self, number: Size, at: Size, bytes: [u8]) {
 // Deletes all but the first `size` bytes of a file. Only its record is rewritten.
 pub fn Volume.truncate(edit self, number: Size, size: Size) {
   claim @contents(number) == part_of((old self).contents(number), 0, size)
-  claim @only_edited(old self, number)
+  claim @only_edited(old self, number) and @gave_no_blocks(old self)
 
   edit file = existing(edit @files, number)
   if size >= file.size { return }
@@ -210,12 +215,16 @@ pub fn Volume.remove(edit self, number: Size) {
 // Writes the table blocks that have changed.
 pub fn Volume.flush(edit self) {
   claim @is_flushed() and @keeps_files(old self)
+  claim every earlier: Volume {
+    if (old self).gave_clean_blocks(earlier) { @gave_clean_blocks(earlier) }
+  }
 
   @links.flush(edit @store)
   @records.flush(edit @store)
   @slots.flush(edit @store)
   @in_use.flush(edit @store)
   proof same_contents(self, old self)
+  proof same_clean_blocks(self, old self)
 }
 
 // Scrubs up to `max_writes` blocks, and returns how many. It skips those that the planned writes
@@ -275,6 +284,7 @@ fn write_blocks(edit file: File, edit store: Store, edit links: Table, at: Size,
   claim store.keeps_tables(old store) and links.follows(old links)
   claim file.contents(store.device) == overwritten((old file).contents(old store.device), at, bytes)
   claim only_wrote_to(file.blocks, store.device, old store.device)
+  claim every block in file.blocks { (old file.blocks).has(block) or store.is_clean(block) }
 
   end = at + bytes.size
   spec first = min(at, file.size) / block_size
@@ -446,6 +456,24 @@ pub spec fn Volume.only_edited(self, before: Volume, number: Int) -> Bool {
     and @is_named(number, was.owner, was.name)
 }
 
+// Whether each block that a file has gained holds that file's bytes, and otherwise only zeros.
+pub spec fn Volume.gave_clean_blocks(self, before: Volume) -> Bool {
+  opaque
+  every number, entry in @files {
+    every block in blocks_of(entry) { before.has_block(number, block) or @store.is_clean(block) }
+  }
+}
+
+pub spec fn Volume.gave_no_blocks(self, before: Volume) -> Bool {
+  every number, entry in @files {
+    every block in blocks_of(entry) { before.has_block(number, block) }
+  }
+}
+
+spec fn Volume.has_block(self, number: Int, block: u32) -> Bool {
+  @files.get(number) is some(some(file)) and file.blocks.has(block)
+}
+
 spec fn only_wrote_to(blocks: [u32], device: Device, before: Device) -> Bool {
   every block: Int { blocks.has(block) or device.has_same_block(before, block) }
 }
@@ -589,4 +617,15 @@ proof fn relink_one_file(files: [File?], before: [u8], number: Size, entry: File
 proof fn same_contents(volume: Volume, before: Volume) {
   require identical(volume.files, before.files), volume.store.keeps_contents(before.store)
   claim volume.keeps_files(before)
+}
+
+proof fn same_clean_blocks(volume: Volume, before: Volume) {
+  require identical(volume.files, before.files), volume.store.sizes() == before.store.sizes()
+  require every block in volume.layout.data..volume.layout.block_count {
+    volume.store.device.has_same_block(before.store.device, block)
+  }
+
+  claim every earlier: Volume {
+    if before.gave_clean_blocks(earlier) { volume.gave_clean_blocks(earlier) }
+  }
 }

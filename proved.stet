@@ -1,0 +1,65 @@
+// Rules about several calls, in a learner's terms. Nothing runs these functions, but `stet prove`
+// shows that each returns true, whatever the file system held before.
+
+import ./leftovers { FileSystem }
+
+pub fn resizing_reveals_zeros(edit fs: FileSystem, name: Str, size: Size) -> Bool {
+  claim if succeeds { result }
+
+  old_size = fs.size(name)
+  fs.resize(name, size)
+  is_zeros(fs.read(name, old_size), max(size - old_size, 0))
+}
+
+pub fn a_gap_reads_as_zeros(edit fs: FileSystem, name: Str, gap: Size, byte: u8) -> Bool {
+  claim if succeeds { result }
+
+  old_size = fs.size(name)
+  fs.write(name, old_size + gap, [byte])
+  is_zeros(fs.read(name, old_size, gap), gap)
+}
+
+pub fn writing_outlasts_scrubbing(
+  edit fs: FileSystem,
+  learner: Str,
+  name: Str,
+  bytes: [u8],
+  idle_writes: Size,
+) -> Bool {
+  claim if succeeds { result }
+
+  fs.sign_in(learner)
+  fs.save(name, bytes)
+  fs.idle(idle_writes)
+  fs.sign_out()
+  fs.sign_in(learner)
+  (fs.read(name) catch _ { return false }) == bytes
+}
+
+// What one learner saves makes no difference to what another reads, even by the same name.
+pub fn saving_is_private(
+  edit fs: FileSystem,
+  writer: Str,
+  reader: Str,
+  name: Str,
+  secret: [u8],
+  asked: Str,
+) -> Bool {
+  require writer != reader
+  claim if succeeds { result }
+
+  before = read_as(edit fs, reader, asked)
+  fs.sign_in(writer)
+  fs.save(name, secret)
+  fs.sign_out()
+  read_as(edit fs, reader, asked) == before
+}
+
+fn read_as(edit fs: FileSystem, learner: Str, name: Str) -> List<u8>? {
+  fs.sign_in(learner)
+  found: List<u8>? = fs.read(name) catch :not_found { none }
+  fs.sign_out()
+  found
+}
+
+fn is_zeros(bytes: [u8], size: Size) -> Bool { bytes.size == size and bytes.all(byte => byte == 0) }

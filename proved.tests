@@ -1,0 +1,14 @@
+// The rules in proved.stet say nothing of a call that's refused, so this shows that each can apply.
+
+import ./tests/helpers { classroom, writing }
+
+test "each rule runs to its end on a device with remnants" {
+  var fs = classroom()
+  fs.save("diary", writing("secret ", 5000))
+  fs.resize("diary", 10)
+  expect a_gap_reads_as_zeros(edit fs, "diary", 1500, 'x')
+  expect resizing_reveals_zeros(edit fs, "diary", 5000)
+  fs.sign_out()
+  expect saving_is_private(edit fs, "bo", "ann", "diary", "bo's", each("diary", "none"))
+  expect writing_outlasts_scrubbing(edit fs, "ann", "diary", "shorter", 2)
+}
