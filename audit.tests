@@ -91,6 +91,18 @@ test "the audit fails if sign-out stops even one write early" {
   expect report.passed() == (writes == 5)
 }
 
+// A sweep can't see this, since a file accounts for the copy.
+test "the audit fails if the marked text was copied into a file that's kept" {
+  var fs = between_turns("my essay")
+  report = run_with(edit fs, (edit audited) => {
+    audited.save("backup", "AUDIT#0-0") catch _ { panic("there's room for it") }
+    audited.sign_out()
+  })
+
+  expect report.trials[0].after_sign_out == 1 and report.trials[0].strays.is_empty()
+  expect not report.trials[0].passed() and not report.passed()
+}
+
 test "a trial that planted nothing doesn't pass" {
   expect not Trial { place: :block_end, before_sign_out: 0, after_sign_out: 0, strays: [] }.passed()
 }

@@ -48,6 +48,10 @@ test "what a second-hand device held is scrubbed too" {
   expect fs.device().bytes == classroom().device().bytes
 }
 
+test "formatting a blank device writes only its header" {
+  expect FileSystem.format(Device.new(26), 8).device().writes == 1
+}
+
 test "a device that was never formatted is refused" {
   expect FileSystem.mount(Device.new(each(0, 26))) fails :not_formatted
 }

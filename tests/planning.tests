@@ -93,6 +93,53 @@ test "a plan that keeps a file's size doesn't spare its record's block" {
   expect fs.idle(99) == 2 and fs.remnants() == Remnants {}
 }
 
+test "a plan that needs no new block spares no free block and no link" {
+  var fs = after_removing_a_draft()
+  fs.save("final", writing("public ", 2000))
+  fs.save("second draft", writing("private ", 3000))
+  fs.remove("second draft")
+  fs.plan_write("final", 2000)
+  fs.idle(99)
+  expect fs.remnants() == Remnants {}
+}
+
+test "a plan to grow a file spares only as many free blocks as it adds" {
+  var fs = after_removing_a_draft()
+  fs.save("final", writing("public ", 2 * block_size))
+  fs.plan_write("final", 5 * block_size)
+  fs.idle(99)
+  expect fs.remnants().freed_blocks == 3
+}
+
+test "a plan that stops short of a file's last block doesn't spare that block's end" {
+  var fs = classroom()
+  fs.save("essay", writing("private ", 3000))
+  fs.resize("essay", 2500)
+  fs.plan_write("essay", 2 * block_size)
+  fs.idle(99)
+  expect fs.remnants() == Remnants {}
+}
+
+test "planned files spare the slots that they'll get, when others are in use between them" {
+  var fs = classroom()
+  for n in 0..8 { fs.save("note {n}", "") }
+  for n in [0, 7] { fs.remove("note {n}") }
+  for name in ["one", "two"] { fs.plan_write(name, 1) }
+  expect fs.idle(99) == 0
+  for name in ["one", "two"] { fs.save(name, "x") }
+  expect fs.sign_out() == 0
+}
+
+test "cutting a file short doesn't end its plan" {
+  var fs = classroom()
+  fs.save("essay", writing("private ", 1000))
+  fs.plan_write("essay", 500)
+  fs.resize("essay", 700)
+  expect fs.idle(99) == 0
+  fs.save("essay", writing("public ", 500))
+  expect fs.sign_out() == 0
+}
+
 test "sign-out scrubs what was skipped for a write that never came" {
   var fs = after_removing_a_draft()
   fs.plan_write("final", 20 * block_size)
