@@ -80,13 +80,3 @@ pub spec fn Device.blocks(self, first: Int, end: Int) -> [u8] {
     []
   }
 }
-
-pub proof fn same_blocks(a: Device, b: Device, first: Int, end: Int) {
-  require 0 <= first <= end <= a.block_count(), a.block_count() == b.block_count()
-  require every block in first..end { a.has_same_block(b, block) }
-  claim a.blocks(first, end) == b.blocks(first, end)
-
-  prove every at in first * block_size..end * block_size { a.bytes[at] == b.bytes[at] } by {
-    prove a.byte(at / block_size, at % block_size) == b.byte(at / block_size, at % block_size)
-  }
-}

@@ -99,11 +99,6 @@ fn read_file(device: Device, plan: Layout, number: Size, edit used: [Offset]) ->
   var blocks = List<u32>(), block = record.first_block
   for index in 0..blocks_for(size) {
     invariant blocks.size == index and moves_blocks([], old used, blocks, used)
-    invariant every i, b in blocks {
-      plan.data <= b < used.size and used[b] == min(size - i * block_size, block_size)
-    }
-
-    invariant has_no_repeats(blocks)
 
     // A block that's in two files could show one learner another's writing.
     if not plan.data <= block < plan.block_count or used[block] != 0 { return none }

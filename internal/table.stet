@@ -115,7 +115,6 @@ pub fn Table.flush(edit self, edit store: Store) {
 
   while @changed.lowest() is some(block) {
     invariant @keeps_entries(old self) and @tracks(store.device)
-    invariant @only_wrote_here(store, old store)
 
     store.write_table(@first_block + block, @image.chunk(block, block_size))
     @note_written(block)

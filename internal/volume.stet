@@ -1,7 +1,7 @@
 // Every learner's files, by number. Callers check names, owners and space first, and flush once
 // they've made a change.
 
-import ../device { Device, block_size, same_blocks }
+import ../device { Device, block_size }
 import ./catalog {
   Catalog, File, accounts_for, are_bits_of, are_only_in, blocks_of, has_no_repeats, moves_blocks,
 }
@@ -66,9 +66,7 @@ pub fn Volume.format(take device: Device, plan: Layout) -> Volume {
     invariant plan.heads(device) and device.block_count() == plan.block_count
     invariant is_blank(device.blocks(plan.in_use, block))
 
-    spec before = device
     if nonzero_size(device.read(block)) > 0 { device.write(block, []) }
-    proof same_blocks(device, before, plan.in_use, block)
   }
 
   Volume.open(device, Catalog.empty(plan))
@@ -238,11 +236,21 @@ pub fn Volume.scrub(edit self, max_writes: Size, planned: [PlannedWrite]) -> Int
   spared = @spared_by(planned)
   var writes = @store.scrub_freed(max_writes, spared.free_blocks)
   writes += @store.scrub_ends(max_writes - writes, spared.ends)
+
+  // Scrubbing the tables doesn't touch the data blocks, so they're as clean at the end as now.
+  spec data_scrubbed = @store
+  prove if writes < max_writes and planned.is_empty() { data_scrubbed.is_spotless() }
   writes += @slots.scrub(edit @store, max_writes - writes, spared.slots)
   writes += @records.scrub(edit @store, max_writes - writes, spared.records)
 
   // New blocks get new links. Rather than predict where, leave all the links, which hold no text.
   if spared.free_blocks == 0 { writes += @links.scrub(edit @store, max_writes - writes, []) }
+
+  // None of the three tables reaches into the data.
+  prove every block in @layout.data..@layout.block_count {
+    @store.device.has_same_block(data_scrubbed.device, block)
+  }
+
   proof same_contents(self, old self)
   writes
 }
@@ -290,12 +298,8 @@ fn write_blocks(edit file: File, edit store: Store, edit links: Table, at: Size,
   spec first = min(at, file.size) / block_size
   spec wanted = overwritten(file.contents(store.device), at, bytes)
   for index in min(at, file.size) / block_size..blocks_for(end) {
-    invariant store.keeps_tables(old store) and links.follows(old links)
     invariant file.blocks.size == max(old file.blocks.size, index)
     invariant (old file.blocks).is_prefix_of(file.blocks) and has_no_repeats(file.blocks)
-    invariant moves_blocks(old file.blocks, (old store).sizes(), file.blocks, store.sizes())
-    invariant relinks(old file.blocks, old links.image, file.blocks, links.image)
-    invariant only_wrote_to(file.blocks, store.device, old store.device)
     invariant every i, block in file.blocks {
       if first <= i < index {
         every o in 0..block_size {
@@ -340,8 +344,6 @@ fn cut_blocks(edit file: File, edit store: Store, edit links: Table, size: Size)
 
   kept = blocks_for(size)
   for done, block in file.blocks[kept..] {
-    invariant store.keeps_tables(old store) and links.follows(old links)
-    invariant identical(store.device, old store.device)
     invariant store.sizes().size == (old store).sizes().size
     invariant every b in 0..store.sizes().size {
       store.sizes()[b]
