@@ -1,6 +1,8 @@
 // Every learner's files, by number. Callers check names, owners and space first, and flush once
 // they've made a change.
 
+part volume_terms, volume_lemmas
+
 import ../device { Device, block_size }
 import ./catalog {
   Catalog, File, accounts_for, are_bits_of, are_only_in, blocks_of, has_no_repeats, moves_blocks,
@@ -408,226 +410,4 @@ fn mark_in_use(edit in_use: Table, number: Size, is_in_use: Bool) {
 // This takes just the list, so that a method can edit the file and the tables together.
 fn existing(files: [File?], number: Size) -> edit File {
   files[number] else panic("the caller only has the numbers of files that exist")
-}
-
-// The claims above are written in these terms.
-
-// What the device holds for a file, or nothing if there's no such file.
-pub spec fn Volume.contents(self, number: Int) -> [u8] {
-  if @files.get(number) is some(some(file)) { file.contents(@store.device) } else { [] }
-}
-
-// Up to `count` bytes of a text, starting at `at`.
-pub spec fn part_of(text: [u8], at: Size, count: Int) -> [u8] {
-  text[min(at, text.size)..min(at + max(count, 0), text.size)]
-}
-
-// A text that's been cut to this size, or extended to it with zeros.
-pub spec fn resized(text: [u8], size: Size) -> [u8] {
-  if size <= text.size { text[..size] } else { text + repeated_byte(0, size - text.size) }
-}
-
-// A text with `bytes` put at `at`, and zeros in any gap before them.
-pub spec fn overwritten(text: [u8], at: Size, bytes: [u8]) -> [u8] {
-  resized(text, at) + bytes + text[min(at + bytes.size, text.size)..]
-}
-
-pub spec fn Volume.is_named(self, number: Int, owner: Str, name: Str) -> Bool {
-  @files.get(number) is some(entry) and catalog.is_named(entry, owner, name)
-}
-
-// Whether every file is just as it was.
-pub spec fn Volume.keeps_files(self, before: Volume) -> Bool {
-  identical(@files, before.files)
-    and every number: Int { @contents(number) == before.contents(number) }
-}
-
-// Whether every file but this one is just as it was.
-pub spec fn Volume.only_changed(self, before: Volume, number: Int) -> Bool {
-  @files.size == before.files.size and every other in 0..@files.size {
-    other == number
-      or (identical(@files[other], before.files[other])
-        and @contents(other) == before.contents(other))
-  }
-}
-
-// Whether nothing has changed but this file's contents.
-pub spec fn Volume.only_edited(self, before: Volume, number: Int) -> Bool {
-  @only_changed(before, number)
-    and before.files.get(number) is some(some(was))
-    and @is_named(number, was.owner, was.name)
-}
-
-// Whether each block that a file has gained holds that file's bytes, and otherwise only zeros.
-pub spec fn Volume.gave_clean_blocks(self, before: Volume) -> Bool {
-  opaque
-  every number, entry in @files {
-    every block in blocks_of(entry) { before.has_block(number, block) or @store.is_clean(block) }
-  }
-}
-
-pub spec fn Volume.gave_no_blocks(self, before: Volume) -> Bool {
-  every number, entry in @files {
-    every block in blocks_of(entry) { before.has_block(number, block) }
-  }
-}
-
-spec fn Volume.has_block(self, number: Int, block: u32) -> Bool {
-  @files.get(number) is some(some(file)) and file.blocks.has(block)
-}
-
-spec fn only_wrote_to(blocks: [u32], device: Device, before: Device) -> Bool {
-  every block: Int { blocks.has(block) or device.has_same_block(before, block) }
-}
-
-// Whether each slot has the name of the file with its number, or else only zeros.
-spec fn are_slots_of(slots: [u8], files: [File?]) -> Bool {
-  every number: Int {
-    slot = entry_in(slots, layout.slot_size, number)
-    if files.get(number) is some(some(file)) {
-      layout.spells(slot, file.name)
-    } else {
-      is_blank(slot)
-    }
-  }
-}
-
-// Whether each record is that of the file with its number, or else only zeros.
-spec fn are_records_of(records: [u8], files: [File?]) -> Bool {
-  every number: Int {
-    record = entry_in(records, layout.record_size, number)
-    if files.get(number) is some(some(file)) { file.has_record(record) } else { is_blank(record) }
-  }
-}
-
-// Whether the links are the files' chains, and otherwise only zeros.
-spec fn are_links_of(links: [u8], files: [File?]) -> Bool {
-  opaque
-  (every entry in files { is_chain(links, blocks_of(entry)) }) and every block: Int {
-    link_of(links, block) == 0 or any entry in files { blocks_of(entry).has(block) }
-  }
-}
-
-// The number in a block's link, which is only 0 if all its bytes are.
-spec fn link_of(links: [u8], block: Int) -> Int {
-  opaque
-  little_endian(entry_in(links, layout.link_size, block))
-}
-
-spec fn has_new_link(links: Table, before: Table, block: Int, next: Int) -> Bool {
-  links.follows(before) and every b: Int {
-    link_of(links.image, b) == if b == block { next } else { link_of(before.image, b) }
-  }
-}
-
-// Whether each of these blocks links to the next, and the last to nothing.
-spec fn is_chain(links: [u8], blocks: [u32]) -> Bool {
-  every index, block in blocks { link_of(links, block) == (blocks.get(index + 1) else 0) }
-}
-
-// Whether a file that went from the blocks `had` to the blocks `has` chained those, cleared the
-// links that it gave up, and left the rest alone.
-spec fn relinks(had: [u32], before: [u8], has: [u32], after: [u8]) -> Bool {
-  is_chain(after, has) and every block: Int {
-    has.has(block)
-      or link_of(after, block) == if had.has(block) { 0 } else { link_of(before, block) }
-  }
-}
-
-pub spec fn Volume.is_flushed(self) -> Bool {
-  @in_use.is_flushed() and @slots.is_flushed() and @records.is_flushed() and @links.is_flushed()
-}
-
-pub spec fn Volume.is_scrubbed(self) -> Bool {
-  @slots.is_scrubbed() and @records.is_scrubbed() and @links.is_scrubbed()
-}
-
-// Whether each byte of the raw device is a zero, the header's, or part of a file that exists.
-pub spec fn Volume.has_no_leftovers(self) -> Bool {
-  device = @store.device
-  @layout.is_in_order()
-    and @layout.block_count == device.block_count()
-    and @layout.heads(device)
-    and are_bits_of(device.blocks(@layout.in_use, @layout.slots), @files)
-    and are_slots_of(device.blocks(@layout.slots, @layout.records), @files)
-    and are_records_of(device.blocks(@layout.records, @layout.links), @files)
-    and are_links_of(device.blocks(@layout.links, @layout.data), @files)
-    and every block in @layout.data..@layout.block_count {
-      every offset in 0..block_size {
-        device.byte(block, offset) == 0 or is_in_a_file(@files, block, offset)
-      }
-    }
-}
-
-spec fn is_in_a_file(files: [File?], block: Int, offset: Int) -> Bool {
-  any entry in files {
-    entry is some(file) and any index, held in file.blocks {
-      held == block and index * block_size + offset < file.size
-    }
-  }
-}
-
-pub proof fn scrubbing_is_enough(volume: Volume) {
-  require volume.is_flushed(), volume.is_scrubbed(), volume.store.is_spotless()
-  claim volume.has_no_leftovers()
-
-  table.is_on_device(volume.in_use, volume.store.device)
-  table.is_on_device(volume.slots, volume.store.device)
-  table.is_on_device(volume.records, volume.store.device)
-  table.is_on_device(volume.links, volume.store.device)
-}
-
-// If one file's blocks and links change properly, the other files' are still right.
-proof fn change_file(before: Volume, number: Size, entry: File?, store: Store, links: Table) {
-  spec had = blocks_of(before.files[number])
-  spec files = before.files.with_item_at(number, entry)
-
-  require number < before.files.size
-  require if entry is some(file) { file.fills(store.sizes(), before.layout.data) }
-  require moves_blocks(had, before.store.sizes(), blocks_of(entry), store.sizes())
-  require relinks(had, before.links.image, blocks_of(entry), links.image)
-
-  require only_wrote_to(blocks_of(entry), store.device, before.store.device)
-
-  claim every other in 0..files.size {
-    if other != number and before.files[other] is some(file) {
-      file.contents(store.device) == file.contents(before.store.device)
-    }
-  }
-
-  claim accounts_for(files, store.sizes(), before.layout.data) and are_links_of(links.image, files)
-
-  catalog.change_one_file(
-    before.files,
-    before.store.sizes(),
-    number,
-    entry,
-    store.sizes(),
-    before.layout.data,
-  )
-  relink_one_file(before.files, before.links.image, number, entry, links.image)
-}
-
-proof fn relink_one_file(files: [File?], before: [u8], number: Size, entry: File?, after: [u8]) {
-  require number < files.size, are_links_of(before, files)
-  require are_only_in(files, number, blocks_of(files[number])),
-    are_only_in(files, number, blocks_of(entry))
-  require relinks(blocks_of(files[number]), before, blocks_of(entry), after)
-  claim are_links_of(after, files.with_item_at(number, entry))
-}
-
-proof fn same_contents(volume: Volume, before: Volume) {
-  require identical(volume.files, before.files), volume.store.keeps_contents(before.store)
-  claim volume.keeps_files(before)
-}
-
-proof fn same_clean_blocks(volume: Volume, before: Volume) {
-  require identical(volume.files, before.files), volume.store.sizes() == before.store.sizes()
-  require every block in volume.layout.data..volume.layout.block_count {
-    volume.store.device.has_same_block(before.store.device, block)
-  }
-
-  claim every earlier: Volume {
-    if before.gave_clean_blocks(earlier) { volume.gave_clean_blocks(earlier) }
-  }
 }

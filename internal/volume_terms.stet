@@ -1,0 +1,158 @@
+// The terms that a volume's claims are written in.
+
+part of volume
+
+// What the device holds for a file, or nothing if there's no such file.
+pub spec fn Volume.contents(self, number: Int) -> [u8] {
+  if @files.get(number) is some(some(file)) { file.contents(@store.device) } else { [] }
+}
+
+// Up to `count` bytes of a text, starting at `at`.
+pub spec fn part_of(text: [u8], at: Size, count: Int) -> [u8] {
+  text[min(at, text.size)..min(at + max(count, 0), text.size)]
+}
+
+// A text that's been cut to this size, or extended to it with zeros.
+pub spec fn resized(text: [u8], size: Size) -> [u8] {
+  if size <= text.size { text[..size] } else { text + repeated_byte(0, size - text.size) }
+}
+
+// A text with `bytes` put at `at`, and zeros in any gap before them.
+pub spec fn overwritten(text: [u8], at: Size, bytes: [u8]) -> [u8] {
+  resized(text, at) + bytes + text[min(at + bytes.size, text.size)..]
+}
+
+pub spec fn Volume.is_named(self, number: Int, owner: Str, name: Str) -> Bool {
+  @files.get(number) is some(entry) and catalog.is_named(entry, owner, name)
+}
+
+// Whether every file is just as it was.
+pub spec fn Volume.keeps_files(self, before: Volume) -> Bool {
+  identical(@files, before.files)
+    and every number: Int { @contents(number) == before.contents(number) }
+}
+
+// Whether every file but this one is just as it was.
+pub spec fn Volume.only_changed(self, before: Volume, number: Int) -> Bool {
+  @files.size == before.files.size and every other in 0..@files.size {
+    other == number
+      or (identical(@files[other], before.files[other])
+        and @contents(other) == before.contents(other))
+  }
+}
+
+// Whether nothing has changed but this file's contents.
+pub spec fn Volume.only_edited(self, before: Volume, number: Int) -> Bool {
+  @only_changed(before, number)
+    and before.files.get(number) is some(some(was))
+    and @is_named(number, was.owner, was.name)
+}
+
+// Whether each block that a file has gained holds that file's bytes, and otherwise only zeros.
+pub spec fn Volume.gave_clean_blocks(self, before: Volume) -> Bool {
+  opaque
+  every number, entry in @files {
+    every block in blocks_of(entry) { before.has_block(number, block) or @store.is_clean(block) }
+  }
+}
+
+pub spec fn Volume.gave_no_blocks(self, before: Volume) -> Bool {
+  every number, entry in @files {
+    every block in blocks_of(entry) { before.has_block(number, block) }
+  }
+}
+
+spec fn Volume.has_block(self, number: Int, block: u32) -> Bool {
+  @files.get(number) is some(some(file)) and file.blocks.has(block)
+}
+
+spec fn only_wrote_to(blocks: [u32], device: Device, before: Device) -> Bool {
+  every block: Int { blocks.has(block) or device.has_same_block(before, block) }
+}
+
+// Whether each slot has the name of the file with its number, or else only zeros.
+spec fn are_slots_of(slots: [u8], files: [File?]) -> Bool {
+  every number: Int {
+    slot = entry_in(slots, layout.slot_size, number)
+    if files.get(number) is some(some(file)) {
+      layout.spells(slot, file.name)
+    } else {
+      is_blank(slot)
+    }
+  }
+}
+
+// Whether each record is that of the file with its number, or else only zeros.
+spec fn are_records_of(records: [u8], files: [File?]) -> Bool {
+  every number: Int {
+    record = entry_in(records, layout.record_size, number)
+    if files.get(number) is some(some(file)) { file.has_record(record) } else { is_blank(record) }
+  }
+}
+
+// Whether the links are the files' chains, and otherwise only zeros.
+spec fn are_links_of(links: [u8], files: [File?]) -> Bool {
+  opaque
+  (every entry in files { is_chain(links, blocks_of(entry)) }) and every block: Int {
+    link_of(links, block) == 0 or any entry in files { blocks_of(entry).has(block) }
+  }
+}
+
+// The number in a block's link, which is only 0 if all its bytes are.
+spec fn link_of(links: [u8], block: Int) -> Int {
+  opaque
+  little_endian(entry_in(links, layout.link_size, block))
+}
+
+spec fn has_new_link(links: Table, before: Table, block: Int, next: Int) -> Bool {
+  links.follows(before) and every b: Int {
+    link_of(links.image, b) == if b == block { next } else { link_of(before.image, b) }
+  }
+}
+
+// Whether each of these blocks links to the next, and the last to nothing.
+spec fn is_chain(links: [u8], blocks: [u32]) -> Bool {
+  every index, block in blocks { link_of(links, block) == (blocks.get(index + 1) else 0) }
+}
+
+// Whether a file that went from the blocks `had` to the blocks `has` chained those, cleared the
+// links that it gave up, and left the rest alone.
+spec fn relinks(had: [u32], before: [u8], has: [u32], after: [u8]) -> Bool {
+  is_chain(after, has) and every block: Int {
+    has.has(block)
+      or link_of(after, block) == if had.has(block) { 0 } else { link_of(before, block) }
+  }
+}
+
+pub spec fn Volume.is_flushed(self) -> Bool {
+  @in_use.is_flushed() and @slots.is_flushed() and @records.is_flushed() and @links.is_flushed()
+}
+
+pub spec fn Volume.is_scrubbed(self) -> Bool {
+  @slots.is_scrubbed() and @records.is_scrubbed() and @links.is_scrubbed()
+}
+
+// Whether each byte of the raw device is a zero, the header's, or part of a file that exists.
+pub spec fn Volume.has_no_leftovers(self) -> Bool {
+  device = @store.device
+  @layout.is_in_order()
+    and @layout.block_count == device.block_count()
+    and @layout.heads(device)
+    and are_bits_of(device.blocks(@layout.in_use, @layout.slots), @files)
+    and are_slots_of(device.blocks(@layout.slots, @layout.records), @files)
+    and are_records_of(device.blocks(@layout.records, @layout.links), @files)
+    and are_links_of(device.blocks(@layout.links, @layout.data), @files)
+    and every block in @layout.data..@layout.block_count {
+      every offset in 0..block_size {
+        device.byte(block, offset) == 0 or is_in_a_file(@files, block, offset)
+      }
+    }
+}
+
+spec fn is_in_a_file(files: [File?], block: Int, offset: Int) -> Bool {
+  any entry in files {
+    entry is some(file) and any index, held in file.blocks {
+      held == block and index * block_size + offset < file.size
+    }
+  }
+}
