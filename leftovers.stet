@@ -65,7 +65,7 @@ type Session {
 }
 
 pub type FileSystem { volume: Volume, session: Session? = none }
-  // Each call's changes are on the device when it returns.
+  // No call leaves a table's changes waiting for a flush.
   claim @volume.is_flushed()
 
   // A session finds all of its learner's files, and nobody else's.
@@ -96,6 +96,12 @@ pub type FileSystem { volume: Volume, session: Session? = none }
 // Makes an empty file system, with room for `max_files` files among all the learners. Whatever
 // the device held before is tracked as remnants.
 pub fn FileSystem.format(take device: Device, max_files: u32) -> FileSystem fails Problem {
+  claim if succeeds {
+    result.learner() is none and every owner: Text {
+      every name: Text { result.file_of(owner, name) is none }
+    }
+  }
+
   plan = Layout.plan(u32(device.block_count()), max_files) else fail :device_too_small
   FileSystem { volume: Volume.format(device, plan) }
 }
@@ -103,6 +109,10 @@ pub fn FileSystem.format(take device: Device, max_files: u32) -> FileSystem fail
 // Opens the file system that's on a device, with nobody signed in. It reads the whole device to
 // find the remnants of a turn that never reached its sign-out, and writes nothing.
 pub fn FileSystem.mount(take device: Device) -> FileSystem fails MountError {
+  claim if succeeds {
+    result.learner() is none and identical(result.device(), device)
+  }
+
   found = Catalog.read(device)
   FileSystem { volume: Volume.open(device, found) }
 }

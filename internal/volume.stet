@@ -79,6 +79,7 @@ pub fn Volume.format(take device: Device, plan: Layout) -> Volume {
 pub fn Volume.open(take device: Device, take catalog: Catalog) -> Volume {
   proved require catalog.is_sound() and catalog.is_on(device)
   claim result.is_flushed() and identical(result.files, catalog.files)
+  claim identical(result.store.device, device)
 
   Catalog { layout: plan, files, used } = take catalog
   var in_use = Table.new(plan.in_use, plan.slots, 1)
