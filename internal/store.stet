@@ -296,3 +296,9 @@ pub spec fn Store.keeps_tables(self, before: Store) -> Bool {
   @first_block == before.first_block
     and every block in 0..@first_block { @device.has_same_block(before.device, block) }
 }
+
+// Every remnant is tracked, so a store that's tracking none has none.
+pub proof fn tracking_is_enough(store: Store) {
+  require every block: Int { not store.freed.has(block) and not store.ends.has(block) }
+  claim store.is_spotless()
+}

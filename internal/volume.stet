@@ -242,7 +242,10 @@ pub fn Volume.scrub(edit self, max_writes: Size, planned: [PlannedWrite]) -> Int
 
   // Scrubbing the tables doesn't touch the data blocks, so they're as clean at the end as now.
   spec data_scrubbed = @store
-  prove if writes < max_writes and planned.is_empty() { data_scrubbed.is_spotless() }
+  prove if writes < max_writes and planned.is_empty() { data_scrubbed.is_spotless() } by {
+    store.tracking_is_enough(data_scrubbed)
+  }
+
   writes += @slots.scrub(edit @store, max_writes - writes, spared.slots)
   writes += @records.scrub(edit @store, max_writes - writes, spared.records)
 
