@@ -76,6 +76,8 @@ pub type FileSystem { volume: Volume, session: Session? = none }
     }
   }
 
+  claim every pub method { @volume.layout == old @volume.layout }
+
   // A call that's refused changes nothing.
   claim every pub method {
     if fails { identical(self, old self) }
@@ -96,6 +98,7 @@ pub type FileSystem { volume: Volume, session: Session? = none }
 // Makes an empty file system, with room for `max_files` files among all the learners. Whatever
 // the device held before is tracked as remnants.
 pub fn FileSystem.format(take device: Device, max_files: u32) -> FileSystem fails Problem {
+  claim if succeeds { result.volume.layout.max_files == max_files }
   claim if succeeds {
     result.learner() is none and every owner: Text {
       every name: Text { result.file_of(owner, name) is none }
@@ -239,7 +242,7 @@ pub fn FileSystem.save(edit self, name: Str, bytes: [u8]) fails Problem {
     == (before.learner() is not none
       and is_valid_name(name)
       and before.has_room(name, bytes.size)
-      and (before.file(name) is not none or before.volume.unused_numbers.size > 0))
+      and (before.file(name) is not none or before.volume.files.any(entry => entry is none)))
   claim if succeeds { @file(name) == bytes and @only_changed(before, [name]) }
 
   edit session = @session else fail :not_signed_in

@@ -191,7 +191,9 @@ pub spec fn accounts_for(files: [File?], sizes: [Int], data: Int) -> Bool {
     }
 }
 
-pub spec fn Catalog.is_sound(self) -> Bool { accounts_for(@files, @used, @layout.data) }
+pub spec fn Catalog.is_sound(self) -> Bool {
+  @files.size == @layout.max_files and accounts_for(@files, @used, @layout.data)
+}
 
 // Whether the device has this catalog's header, and the bits of just its files.
 pub spec fn Catalog.is_on(self, device: Device) -> Bool {

@@ -40,6 +40,7 @@ pub type Volume {
   claim @records.covers(@layout.records, @layout.links, layout.record_size)
   claim @links.covers(@layout.links, @layout.data, layout.link_size)
 
+  claim @files.size == @layout.max_files
   claim every number: Int {
     @unused_numbers.has(number) == (@files.get(number) is some(none))
   }
@@ -61,7 +62,9 @@ pub type Volume {
 // Makes a volume with no files. Whatever the device held before becomes remnants.
 pub fn Volume.format(take device: Device, plan: Layout) -> Volume {
   proved require plan.is_in_order() and plan.block_count == device.block_count()
-  claim result.is_flushed() and every entry in result.files { entry is none }
+  claim result.layout == plan
+    and result.is_flushed()
+    and every entry in result.files { entry is none }
 
   device.write(0, plan.header())
   for block in plan.in_use..plan.slots {
@@ -79,7 +82,7 @@ pub fn Volume.format(take device: Device, plan: Layout) -> Volume {
 pub fn Volume.open(take device: Device, take catalog: Catalog) -> Volume {
   proved require catalog.is_sound() and catalog.is_on(device)
   claim result.is_flushed() and identical(result.files, catalog.files)
-  claim identical(result.store.device, device)
+  claim identical(result.store.device, device) and result.layout == catalog.layout
 
   Catalog { layout: plan, files, used } = take catalog
   var in_use = Table.new(plan.in_use, plan.slots, 1)
