@@ -60,6 +60,16 @@ test "each new file that's planned spares a slot of its own" {
   expect fs.sign_out() == 0
 }
 
+test "either of two planned files may be the one that gets the last file number" {
+  var fs = after_removing_a_draft()
+  for n in 0..7 { fs.save("note {n}", "") }
+  fs.plan_write("short", 1)
+  fs.plan_write("long", 10 * block_size)
+  expect fs.idle(99) == 0
+  fs.save("long", writing("public ", 10 * block_size))
+  expect fs.sign_out() == 0
+}
+
 test "a plan to grow a file spares its last block and its record's block" {
   var fs = classroom()
   fs.save("essay", writing("private ", 1000))
