@@ -94,6 +94,32 @@ test "a plan to make a file shorter spares its record's block" {
   expect fs.remnants().file_records == 0
 }
 
+test "a block that one planned save frees and another overwrites isn't scrubbed" {
+  var fs = classroom()
+  fs.save("essay", writing("private ", 3000))
+  fs.resize("essay", 2500)
+  fs.plan_write("essay", 500)
+  fs.plan_write("letter", 2 * block_size)
+  fs.idle(99)
+  fs.save("essay", writing("public ", 500))
+  fs.save("letter", writing("public ", 2 * block_size))
+  fs.sign_out()
+  expect fs.scrub_writes() == 0
+}
+
+test "a plan to make a file shorter gets no block scrubbed twice" {
+  var fs = classroom()
+  fs.save("essay", writing("private ", 4000))
+  fs.resize("essay", 2500)
+  fs.plan_write("essay", 500)
+  fs.idle(99)
+  fs.save("essay", writing("public ", 500))
+  fs.sign_out()
+
+  // There are three freed blocks, and one block of links.
+  expect fs.scrub_writes() == 4
+}
+
 test "a plan that keeps a file's size doesn't spare its record's block" {
   var fs = classroom()
   fs.save("f", writing("private ", 900))
