@@ -260,3 +260,58 @@ test "a long lesson keeps the rules where chains cross from one block of links t
   set_time_limit(120s)
   compare(long_lesson(u32(each(0..4))), 268, 780)
 }
+
+// What becomes of a write that was announced.
+type Outcome = saved | appended | written_at_its_end | resized | dropped
+
+data Announced { name: Name, size: Size, outcome: Outcome }
+
+fn carry_out(edit fs: FileSystem, write: Announced) {
+  name = write.name.name
+  bytes = List.filled(write.size, u8('x'))
+  match write.outcome {
+    :saved => fs.save(name, bytes)
+    :appended => fs.append(name, bytes[min(fs.size(name), write.size)..])
+    :written_at_its_end => fs.write(name, write.size - 1, "x")
+    :resized => fs.resize(name, write.size)
+    :dropped => {}
+  }
+}
+
+fn scrubs_by_sign_out(take fs: FileSystem, idle_writes: Size, writes: [Announced]) -> Size {
+  fs.idle(idle_writes)
+  for write in writes { _ = refusal(() => carry_out(edit fs, write)) }
+  fs.sign_out()
+  fs.scrub_writes()
+}
+
+// Plans a write for each name that it can, and returns them in another order.
+fn announce(edit fs: FileSystem, edit rng: random.Rng) -> List<Announced> {
+  var writes = List<Announced>()
+  for name in Name.all {
+    size = max(random_length(edit rng).bytes(), 1)
+    outcome = if rng.below(2) == 0 { Outcome.saved } else { Outcome.all[rng.below(5)] }
+    if refusal(() => fs.plan_write(name.name, size)) is none {
+      writes.push(Announced { name, size, outcome })
+    }
+  }
+
+  rng.shuffle(edit writes)
+  writes
+}
+
+// Leaving everything for sign-out takes the fewest writes that there can be.
+test "idle time costs no extra write, if the writes that follow it were planned" (seed: u32) {
+  set_time_limit(120s)
+  var fs = FileSystem.format(Device.new(22), 5), rng = random.new(seed)
+  var model = Model { capacity: fs.free_blocks(), max_files: 5 }
+  fs.sign_in(model.learner.name)
+  for number, step in long_lesson(seed) {
+    _ = refusal(() => take_step(edit fs, model, step, number))
+    _ = refusal(() => model.take_step(step, number))
+
+    var planned = copy fs
+    writes = announce(edit planned, edit rng)
+    expect scrubs_by_sign_out(planned, 99, writes) == scrubs_by_sign_out(planned, 0, writes)
+  }
+}
