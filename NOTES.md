@@ -28,8 +28,9 @@
 - Blocks and file numbers are shared by all the learners, with no quotas. Zeros take space too.
 - `idle` and `sign_out` also work when nobody is signed in, as after a restart.
 - A plan ends when its file is saved or written that far, or at sign-out. It doesn't hold any space.
-  While a plan needs new blocks, idle time leaves all the old links for later. A plan for
-  less than a file's size is taken to be a save that shortens it, so its record's block is left too.
+  While a plan changes how many blocks a file has, idle time leaves all the old links for later. A
+  plan for less than a file's size is taken to be a save that shortens it, so its record's block and
+  its last block are left too.
   A save of no bytes can't be planned, since a size of 0 cancels a plan.
 - `mount` refuses a device whose tables are damaged, and doesn't repair it.
 - The audit needs room for one more file of two blocks. Its sign-outs scrub the whole device, so use

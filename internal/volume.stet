@@ -15,13 +15,14 @@ import ./table { Table, entry_in, is_blank }
 // A file that's about to be written up to `size`. It has no number if it doesn't exist yet.
 pub data PlannedWrite { number: Size?, size: Size }
 
-// What the planned writes will overwrite: how many free blocks, which blocks in use, and the slots
-// and records of which files.
+// What the planned writes will overwrite or leave new remnants in: how many free blocks, which
+// blocks in use, the slots and records of which files, and whether any links.
 data Spared {
   free_blocks: Size = 0,
   ends: List<Size> = [],
   slots: List<Size> = [],
   records: List<Size> = [],
+  links: Bool = false,
 }
 
 pub type Volume {
@@ -232,7 +233,7 @@ pub fn Volume.flush(edit self) {
 }
 
 // Scrubs up to `max_writes` blocks, and returns how many. It skips those that the planned writes
-// will overwrite. The tables come last, since other writes are the most likely to wipe them anyway.
+// will change. The tables come last, since other writes are the most likely to wipe them anyway.
 pub fn Volume.scrub(edit self, max_writes: Size, planned: [PlannedWrite]) -> Int {
   proved require @is_flushed()
   claim result <= max_writes and @store.keeps_contents(old @store) and @is_flushed()
@@ -252,8 +253,8 @@ pub fn Volume.scrub(edit self, max_writes: Size, planned: [PlannedWrite]) -> Int
   writes += @slots.scrub(edit @store, max_writes - writes, spared.slots)
   writes += @records.scrub(edit @store, max_writes - writes, spared.records)
 
-  // New blocks get new links. Rather than predict where, leave all the links, which hold no text.
-  if spared.free_blocks == 0 { writes += @links.scrub(edit @store, max_writes - writes, []) }
+  // Rather than predict which links will change, leave them all, since they hold no text.
+  if not spared.links { writes += @links.scrub(edit @store, max_writes - writes, []) }
 
   // None of the three tables reaches into the data.
   prove every block in @layout.data..@layout.block_count {
@@ -273,10 +274,13 @@ fn Volume.spared_by(self, planned: [PlannedWrite]) -> Spared {
 
       // A save that makes the file shorter rewrites its record too.
       if write.size != file.size { spared.records.push(number) }
-      if needed < file.blocks.size { continue }
-      spared.free_blocks += needed - file.blocks.size
+      if needed != file.blocks.size { spared.links = true }
+      spared.free_blocks += max(needed - file.blocks.size, 0)
+
+      // The last block is either written or freed, and a freed one would be scrubbed again.
       if file.blocks.last() is some(last) { spared.ends.push(last) }
     } else if next_number is some(number) {
+      spared.links = true
       spared.free_blocks += needed
       spared.slots.push(number)
       spared.records.push(number)

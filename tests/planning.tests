@@ -147,11 +147,13 @@ test "a plan to grow a file spares only as many free blocks as it adds" {
   expect fs.remnants().freed_blocks == 3
 }
 
-test "a plan that stops short of a file's last block doesn't spare that block's end" {
+test "a plan that stops short of a file's last block spares that block's end until it's written" {
   var fs = classroom()
   fs.save("essay", writing("private ", 3000))
   fs.resize("essay", 2500)
   fs.plan_write("essay", 2 * block_size)
+  expect fs.idle(99) == 0 and fs.remnants() == Remnants { block_ends: 1 }
+  fs.write("essay", 0, writing("public ", 2 * block_size))
   fs.idle(99)
   expect fs.remnants() == Remnants {}
 }
