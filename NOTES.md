@@ -27,7 +27,8 @@
 - A read stops at the file's end, and a write of no bytes changes nothing, even past the end.
 - Blocks and file numbers are shared by all the learners, with no quotas. Zeros take space too.
 - `idle` and `sign_out` also work when nobody is signed in, as after a restart.
-- A plan ends when its file is saved or written that far, or at sign-out. It doesn't hold any space.
+- A plan ends when its file is saved or written that far, or at sign-out. It doesn't hold any space,
+  or a file number, and a new file can be planned even if no number is free.
   While a plan changes how many blocks a file has, idle time leaves all the old links for later. A
   plan for less than a file's size is taken to be a save that shortens it, so its record's block and
   its last block are left too.

@@ -279,9 +279,11 @@ fn Volume.spared_by(self, planned: [PlannedWrite]) -> Spared {
 
       // The last block is either written or freed, and a freed one would be scrubbed again.
       if file.blocks.last() is some(last) { spared.ends.push(last) }
-    } else if next_number is some(number) {
+    } else {
+      // If there are too few numbers for the new files, any of them may be the one that's saved.
       spared.links = true
       spared.free_blocks += needed
+      number = next_number else continue
       spared.slots.push(number)
       spared.records.push(number)
       next_number = @unused_numbers.first_from(number + 1)
