@@ -116,3 +116,13 @@ test "the audit doesn't interrupt a turn, and needs room" {
   expect run(edit full) fails Problem.no_space
   expect full.sign_in("ann") succeeds
 }
+
+test "an audit that's refused leaves the remnants that were there" {
+  var fs = classroom()
+  fs.save("essay", writing("private ", 20 * block_size))
+  fs.resize("essay", 19 * block_size)
+  cut_short(edit fs, 0)
+  before = copy fs.device().bytes
+  expect run(edit fs) fails Problem.no_space
+  expect fs.remnants().freed_blocks == 1 and fs.device().bytes == before
+}
