@@ -58,6 +58,9 @@ Report is Shown {
 // there, deletes it, signs out and searches the raw device. Nobody can be signed in, and there has
 // to be room for one more file of two blocks. The learners' files are left as they were.
 pub fn run(edit fs: FileSystem) -> Report fails Problem | MountError {
+  // An audit that's refused changes nothing.
+  claim if fails Problem(_) { identical(fs, old fs) }
+
   run_with(edit fs, (edit audited) => { audited.sign_out() })
 }
 

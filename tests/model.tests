@@ -131,6 +131,7 @@ fn take_step(edit fs: FileSystem, model: Model, step: Step, number: Int) {
       tracked = fs.remnants()
       fs = FileSystem.mount(fs.device()) catch _ { panic("the device can't be mounted") }
       expect fs.remnants() == tracked
+      check_audit(fs, model)
       fs.sign_in(next.name)
     }
   }
@@ -147,6 +148,21 @@ fn check_plan(take fs: FileSystem, name: Str, bytes: [u8]) {
     expect scrubbed.read(block) == before.read(block)
       or scrubbed.read(block) == fs.device().read(block)
   }
+}
+
+// An audit with room passes, and leaves what a sign-out would. One with none changes nothing.
+fn check_audit(take fs: FileSystem, model: Model) {
+  var expected = copy fs
+  if model.files.size == model.max_files {
+    expect audit.run(edit fs) fails Problem.too_many_files
+  } else if model.free_blocks() < 2 {
+    expect audit.run(edit fs) fails Problem.no_space
+  } else {
+    expect audit.run(edit fs).passed() catch _ { false }
+    expected.sign_out()
+  }
+
+  expect fs.remnants() == expected.remnants() and fs.device().bytes == expected.device().bytes
 }
 
 fn sweep(fs: FileSystem) -> List<audit.Finding> {
