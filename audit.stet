@@ -10,6 +10,9 @@ import ./leftovers { FileSystem, MountError, Problem }
 
 const tag_prefix = "AUDIT#"
 
+// The largest file that a trial plants. It takes two blocks to leave a link behind.
+const most_blocks = 2
+
 pub table Place  | title: Str {
   freed_block    | "freed block"
   block_end      | "end of a block"
@@ -61,7 +64,10 @@ pub fn run(edit fs: FileSystem) -> Report fails Problem | MountError {
   // An audit that's refused changes nothing.
   claim if fails Problem(_) { identical(fs, old fs) }
 
-  run_with(edit fs, (edit audited) => { audited.sign_out() })
+  fs.check_new_turn(most_blocks * block_size)
+  run_with(edit fs, (edit audited) => { audited.sign_out() }) catch Problem(_) {
+    panic("there was room for the audit, and each trial gives its room back")
+  }
 }
 
 // The tests pass a faulty `sign_out`, to show that the audit can fail.
@@ -75,14 +81,10 @@ fn run_with(edit fs: FileSystem, sign_out: fn(edit FileSystem)) -> Report
     learner = if place == :file_record { mark } else { "{tag}auditor" }
     name = if place == :directory_slot { mark } else { "audit" }
     filler = if place is :freed_block | :block_end { mark } else { "unmarked" }
-    blocks = if place == :block_end { 1 } else { 2 }
+    blocks = if place == :block_end { 1 } else { most_blocks }
 
     fs.sign_in(learner)
-    fs.save(name, filler.repeat(blocks * block_size / filler.size)) catch e {
-      fs.sign_out()
-      fail e
-    }
-
+    fs.save(name, filler.repeat(blocks * block_size / filler.size))
     if place == :block_end { fs.resize(name, 1) } else { fs.remove(name) }
     before_sign_out = fs.device().bytes.find_all_bytes(mark).size
     sign_out(edit fs)

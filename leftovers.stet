@@ -348,6 +348,13 @@ pub fn FileSystem.remove(edit self, name: Str) fails Problem {
   @volume.flush()
 }
 
+// Fails unless a new learner could sign in now, and save a file of this size.
+internal fn FileSystem.check_new_turn(self, size: Size) fails Problem {
+  if @session is not none { fail :already_signed_in }
+  if @volume.unused_numbers.size == 0 { fail :too_many_files }
+  check_space(@volume, none, size)
+}
+
 fn FileSystem.find(self, name: Str) -> Size fails Problem {
   session = @session else fail :not_signed_in
   session.numbers.get(name) else fail :not_found
