@@ -41,6 +41,16 @@ test "a sweep finds a single stray byte at the edge of any place" {
   expect sweep(Device.from_image(image)) == [Finding { place, start: at, end: at + 1 }]
 }
 
+test "a sweep finds bytes where an empty file's first block would be" {
+  var fs = classroom()
+  fs.save("a", "")
+  var image = copy fs.device().bytes
+  at = 4 * block_size + 8
+  image[at..at + 4].copy_from("Maya")
+  expect sweep(Device.from_image(image))
+    == [Finding { place: :file_record, start: at, end: at + 4 }]
+}
+
 test "a device that can't be read doesn't pass a sweep" {
   expect sweep(Device.new(26)) fails :not_formatted
 }
