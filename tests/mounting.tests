@@ -92,3 +92,13 @@ test "whatever a damaged device mounts as, it can be read and scrubbed" (
   fs.sign_out()
   expect FileSystem.mount(fs.device()).remnants() == Remnants {}
 }
+
+test "an entry with stray bytes is still one remnant when its file is removed" {
+  var bytes = image()
+  bytes[slots + 100] = 7
+  bytes[records + 50] = 7
+  var fs = mount_image(bytes)
+  fs.sign_in("ann")
+  fs.remove("a")
+  expect fs.remnants().directory_slots == 1 and fs.remnants().file_records == 1
+}
