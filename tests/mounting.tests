@@ -1,3 +1,4 @@
+import ../audit
 import ../device { Device, block_size }
 import ../leftovers { FileSystem, Remnants }
 import ./helpers { classroom, writing, zeros }
@@ -101,4 +102,45 @@ test "an entry with stray bytes is still one remnant when its file is removed" {
   fs.sign_in("ann")
   fs.remove("a")
   expect fs.remnants().directory_slots == 1 and fs.remnants().file_records == 1
+}
+
+// Returns how many entries of this size have any of the findings of one kind.
+fn count_places(found: [audit.Finding], place: audit.Place, size: Size) -> Int {
+  Set.of(found.filter(it => it.place == place).map(it => it.start / size)).size
+}
+
+// A sweep shows just the bytes that a sign-out wipes, and each place that has some is counted once.
+fn check_remnants(take fs: FileSystem) {
+  found = audit.sweep(fs.device())
+  expect fs.remnants() == Remnants {
+    freed_blocks: count_places(found, :freed_block, block_size),
+    block_ends: count_places(found, :block_end, block_size),
+    directory_slots: count_places(found, :directory_slot, 256),
+    file_records: count_places(found, :file_record, 64),
+    block_links: count_places(found, :block_link, 4),
+  }
+
+  var wiped = copy fs.device().bytes
+  for it in found { wiped[it.start..it.end].fill(0) }
+  fs.sign_out()
+  expect fs.device().bytes == wiped
+}
+
+test "wherever a device has a stray byte, the sweep, the counts and sign-out agree" {
+  set_time_limit(120s)
+  var original = mount_image(image())
+  original.sign_in("ann")
+  original.save("empty", "")
+
+  // This takes in the entries of every file, and some that aren't in use.
+  (start, size) = each((slots, block_size), (records, 256), (links, 64))
+  for at in start..start + size {
+    var bytes = copy original.device().bytes
+    bytes[at] ^= 1
+    var fs = FileSystem.mount(Device.from_image(bytes)) catch _ { continue }
+    check_remnants(fs)
+    fs.sign_in("ann")
+    for name in fs.list() { fs.remove(name) }
+    check_remnants(fs)
+  }
 }
