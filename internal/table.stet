@@ -4,6 +4,7 @@
 // use. Blocks are only ever written from that image, so changing one entry also wipes the remnants
 // around it, at no cost.
 
+import bitset { BitSet }
 import ../device { Device, block_size }
 import ./number_set { NumberSet }
 import ./store { Store }
@@ -17,9 +18,9 @@ pub type Table {
   pub readonly image: List<u8>,
   // The blocks that the next flush will write.
   changed: NumberSet = NumberSet.new(),
-  // The blocks that hold remnants, and how many entries of each block are remnants.
+  // The blocks that hold remnants, and which entries of each block are remnants.
   pub readonly stale: NumberSet = NumberSet.new(),
-  remnants: List<u16>,
+  remnants: List<BitSet>,
 }
   claim @image.size == @remnants.size * block_size and block_size % @entry_size == 0
   claim every block: Int {
@@ -37,7 +38,7 @@ pub fn Table.new(first_block: Size, end_block: Size, entry_size: EntrySize) -> T
     first_block,
     entry_size,
     image: List.filled(block_count * block_size, u8(0)),
-    remnants: List.filled(block_count, u16(0)),
+    remnants: List.filled(block_count, BitSet.new()),
   }
 }
 
@@ -72,7 +73,7 @@ pub fn Table.abandon(edit self, entry: Size) {
   proof entry_is_in_one_block(before, @image, @entry_size, entry)
   block = @block_of(entry)
   @stale.add(block)
-  @remnants[block] += 1
+  @remnants[block].add(entry % (block_size / @entry_size))
 }
 
 // Takes the entries that have been set to be on the device already, and whatever else is there to
@@ -98,13 +99,13 @@ pub fn Table.find_remnants(edit self, device: Device) {
     @stale.add(block)
     for entry in 0..block_size / @entry_size {
       if found.chunk(entry, @entry_size) != wanted.chunk(entry, @entry_size) {
-        @remnants[block] += 1
+        @remnants[block].add(entry)
       }
     }
   }
 }
 
-pub fn Table.remnant_count(self) -> Int { @remnants.sum(count => Int(count)) }
+pub fn Table.remnant_count(self) -> Int { @remnants.sum(entries => entries.count()) }
 
 // Writes each block that has changed, once.
 pub fn Table.flush(edit self, edit store: Store) {
@@ -154,7 +155,7 @@ fn Table.note_written(edit self, block: Size) {
 
   @changed.remove(block)
   @stale.remove(block)
-  @remnants[block] = 0
+  @remnants[block].clear()
 }
 
 // The claims above are written in these terms.
