@@ -120,19 +120,25 @@ pub fn sweep(device: Device) -> List<Finding> fails MountError {
   Catalog { layout: plan, files, used } = Catalog.read(device)
   var findings = List<Finding>()
 
-  look_through(device, plan.slots, plan.records, layout.slot_size, edit findings, number => {
-    (
-      :directory_slot,
-      if files.get(number) is some(some(file)) { layout.slot_used(file.name) } else { 0 },
-    )
-  })
+  for number in 0..entry_count(plan.slots, plan.records, layout.slot_size) {
+    at = plan.slots * block_size + number * layout.slot_size
+    held = if files.get(number) is some(some(file)) { layout.slot_used(file.name) } else { 0 }
+    look_at(device, :directory_slot, at + held, at + layout.slot_size, edit findings)
+  }
 
-  look_through(device, plan.records, plan.links, layout.record_size, edit findings, number => {
-    (
-      :file_record,
-      if files.get(number) is some(some(file)) { layout.record_used(file.owner) } else { 0 },
-    )
-  })
+  for number in 0..entry_count(plan.records, plan.links, layout.record_size) {
+    at = plan.records * block_size + number * layout.record_size
+    var held = 0
+    if files.get(number) is some(some(file)) {
+      held = layout.record_used(file.owner)
+      if file.blocks.is_empty() {
+        first_block = at + layout.first_block_offset
+        look_at(device, :file_record, first_block, at + layout.owner_offset, edit findings)
+      }
+    }
+
+    look_at(device, :file_record, at + held, at + layout.record_size, edit findings)
+  }
 
   var has_next = List.filled(plan.block_count, false)
   for entry in files {
@@ -140,34 +146,30 @@ pub fn sweep(device: Device) -> List<Finding> fails MountError {
     for index in 1..file.blocks.size { has_next[file.blocks[index - 1]] = true }
   }
 
-  look_through(device, plan.links, plan.data, layout.link_size, edit findings, block => {
-    (:block_link, if has_next.get(block) == true { layout.link_size } else { 0 })
-  })
+  for block in 0..entry_count(plan.links, plan.data, layout.link_size) {
+    if has_next.get(block) == true { continue }
+    at = plan.links * block_size + block * layout.link_size
+    look_at(device, :block_link, at, at + layout.link_size, edit findings)
+  }
 
-  look_through(device, plan.data, plan.block_count, block_size, edit findings, index => {
-    size = used[plan.data + index]
-    (if size == 0 { :freed_block } else { :block_end }, size)
-  })
+  for block in plan.data..plan.block_count {
+    at = block * block_size
+    place = if used[block] == 0 { Place.freed_block } else { :block_end }
+    look_at(device, place, at + used[block], at + block_size, edit findings)
+  }
 
   findings
 }
 
-// Looks at each entry of a part of the device. `describe` is given the entry's number, and says
-// what kind of place it is and how many of its first bytes are in use.
-fn look_through(
-  device: Device,
-  first_block: Size,
-  end_block: Size,
-  entry_size: Size,
-  edit findings: List<Finding>,
-  describe: fn(Size) -> (Place, Int),
-) {
-  for number in 0..(end_block - first_block) * block_size / entry_size {
-    (place, used) = describe(number)
-    at = first_block * block_size + number * entry_size + used
-    rest = device.bytes[at..at + entry_size - used]
-    stray = rest[..nonzero_size(rest)]
-    first = stray.find_where(byte => byte != 0) else continue
-    findings.push(Finding { place, start: at + first, end: at + stray.size })
-  }
+// Returns how many entries a table's blocks have room for, which may be more than it uses.
+fn entry_count(first_block: Size, end_block: Size, entry_size: Size) -> Int {
+  (end_block - first_block) * block_size / entry_size
+}
+
+// Adds a finding unless the bytes from `start` up to `end` are all zeros.
+fn look_at(device: Device, place: Place, start: Size, end: Size, edit findings: List<Finding>) {
+  bytes = device.bytes[start..end]
+  stray = bytes[..nonzero_size(bytes)]
+  first = stray.find_where(byte => byte != 0) else return
+  findings.push(Finding { place, start: start + first, end: start + stray.size })
 }

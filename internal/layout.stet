@@ -15,7 +15,9 @@ pub const slot_size = 256
 pub const record_size = 64
 pub const link_size = 4
 
-const owner_offset = 12
+// Where a record's fields start.
+pub const first_block_offset = 8
+pub const owner_offset = 12
 
 pub const max_name_size = slot_size - 1
 pub const max_learner_size = record_size - owner_offset - 1
@@ -84,7 +86,7 @@ pub fn encode_record(record: Record) -> [u8; record_size] {
 
   var bytes = [u8(0); record_size]
   bytes.store_le64(0, record.size)
-  bytes.store_le32(8, record.first_block)
+  bytes.store_le32(first_block_offset, record.first_block)
   store_name(edit bytes[owner_offset..], record.owner)
   bytes
 }
@@ -93,7 +95,7 @@ pub fn decode_record(bytes: [u8]) -> Record? {
   require bytes.size == record_size
 
   owner = try load_name(bytes[owner_offset..])
-  Record { size: bytes.load_le64(0), first_block: bytes.load_le32(8), owner }
+  Record { size: bytes.load_le64(0), first_block: bytes.load_le32(first_block_offset), owner }
 }
 
 // Returns how many bytes at the start of a record are in use, if it has this owner.
