@@ -1,0 +1,48 @@
+// Checks that the time for each job grows about as fast as the number of files, and not its square.
+
+import leftovers { FileSystem }
+import leftovers/device { Device }
+
+const few = 2000
+const many = 32 * few
+
+// The square would take 1,024 times as long. These leave room for caches, and for a busy machine.
+const most_growth = 200
+const slack = 50ms
+const tries = 3
+
+data TooSlow { job: Text, with_few: Duration, with_many: Duration }
+
+// Keeps the job's best time so far.
+fn time<E>(edit best: Map<Text, Duration>, job: Str, work: fn() fails E) fails E {
+  start = Clock.monotonic()
+  work()
+  took = Clock.monotonic() - start
+  best[job] = min(best.get(job) else took, took)
+}
+
+fn do_jobs(edit best: Map<Text, Duration>, count: u32) {
+  names = List.filled_by(count, n => "{n}")
+  var fs = FileSystem.format(Device.new(2 * count), max_files: count)
+  fs.sign_in("ann")
+  for name in names { fs.save(name, "private") }
+  for name in names { fs.resize(name, 2) }
+  for name in names { fs.plan_write(name, 5) }
+  time(edit best, "skip the planned ends of blocks", () => { fs.idle(1) })
+  for name in names { fs.remove(name) }
+  time(edit best, "skip the planned slots and records", () => { fs.idle(1) })
+}
+
+fn best_times(count: u32) -> Map<Text, Duration> {
+  var best = Map<Text, Duration>()
+  for _ in 0..tries { do_jobs(edit best, count) }
+  best
+}
+
+fn main() {
+  small = best_times(few)
+  for job, with_many in best_times(many) {
+    with_few = small.get(job) else panic("both sizes do the same jobs")
+    if with_many > with_few * most_growth + slack { fail TooSlow { job, with_few, with_many } }
+  }
+}
