@@ -1,6 +1,7 @@
 // Checks that the time for each job grows about as fast as the number of files, and not its square.
 
 import leftovers { FileSystem }
+import leftovers/audit
 import leftovers/device { Device }
 
 const few = 2000
@@ -25,12 +26,31 @@ fn do_jobs(edit best: Map<Text, Duration>, count: u32) {
   names = List.filled_by(count, n => "{n}")
   var fs = FileSystem.format(Device.new(2 * count), max_files: count)
   fs.sign_in("ann")
-  for name in names { fs.save(name, "private") }
-  for name in names { fs.resize(name, 2) }
-  for name in names { fs.plan_write(name, 5) }
+  time(edit best, "save", () => for name in names { fs.save(name, "dear") })
+  time(edit best, "append", () => for name in names { fs.append(name, " diary") })
+  time(edit best, "write", () => for name in names { fs.write(name, 0, "Dear") })
+  time(
+    edit best,
+    "rename",
+    () => for name in names {
+      fs.rename(name, "moved")
+      fs.rename("moved", name)
+    },
+  )
+
+  time(edit best, "list and read", () => for name in fs.list() { _ = fs.read(name) })
+  time(edit best, "resize", () => for name in names { fs.resize(name, 2) })
+  time(edit best, "mount", () => { fs = FileSystem.mount(fs.device()) })
+  time(edit best, "sweep", () => { _ = audit.sweep(fs.device()) })
+  time(edit best, "sign in", () => fs.sign_in("ann"))
+  time(edit best, "plan", () => for name in names { fs.plan_write(name, 5) })
   time(edit best, "skip the planned ends of blocks", () => { fs.idle(1) })
-  for name in names { fs.remove(name) }
+  time(edit best, "remove", () => for name in names { fs.remove(name) })
   time(edit best, "skip the planned slots and records", () => { fs.idle(1) })
+  time(edit best, "count the remnants", () => { _ = fs.remnants() })
+  time(edit best, "cancel the plans", () => for name in names { fs.plan_write(name, 0) })
+  time(edit best, "scrub a block at a time", () => for _ in names { fs.idle(1) })
+  time(edit best, "sign out", () => { fs.sign_out() })
 }
 
 fn best_times(count: u32) -> Map<Text, Duration> {
