@@ -182,7 +182,7 @@ pub fn Store.scrub_freed(edit self, max_writes: Size, spared: Size) -> Size {
 }
 
 // Scrubs the ends of up to `max_writes` blocks, apart from those in `spared`, and returns how many.
-pub fn Store.scrub_ends(edit self, max_writes: Size, spared: [Size]) -> Size {
+pub fn Store.scrub_ends(edit self, max_writes: Size, spared: Set<Size>) -> Size {
   claim result <= max_writes and @keeps_contents(old self) and @keeps_tables(old self)
   claim if result < max_writes and spared.is_empty() {
     every block: Int { not @ends.has(block) }

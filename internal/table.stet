@@ -130,6 +130,7 @@ pub fn Table.scrub(edit self, edit store: Store, max_writes: Size, spared: [Size
   claim result <= max_writes and @only_wrote_here(store, old store)
   claim if result < max_writes and spared.is_empty() { @is_scrubbed() }
 
+  spared_blocks = Set.of(spared.map(entry => @block_of(entry)))
   var writes = 0, from = 0
   while writes < max_writes and @stale.first_from(from) is some(block) {
     invariant if spared.is_empty() {
@@ -139,7 +140,7 @@ pub fn Table.scrub(edit self, edit store: Store, max_writes: Size, spared: [Size
     }
 
     from = block + 1
-    if spared.any(entry => @block_of(entry) == block) { continue }
+    if spared_blocks.has(block) { continue }
     store.scrub_table(@first_block + block, @image.chunk(block, block_size))
     @note_written(block)
     writes += 1

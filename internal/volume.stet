@@ -19,7 +19,7 @@ pub data PlannedWrite { number: Size?, size: Size }
 // blocks in use, the slots and records of which files, and whether any links.
 data Spared {
   free_blocks: Size = 0,
-  ends: List<Size> = [],
+  ends: Set<Size> = Set(),
   slots: List<Size> = [],
   records: List<Size> = [],
   links: Bool = false,
@@ -278,7 +278,7 @@ fn Volume.spared_by(self, planned: [PlannedWrite]) -> Spared {
       spared.free_blocks += max(needed - file.blocks.size, 0)
 
       // The last block is either written or freed, and a freed one would be scrubbed again.
-      if file.blocks.last() is some(last) { spared.ends.push(last) }
+      if file.blocks.last() is some(last) { spared.ends.add(last) }
     } else {
       // If there are too few numbers for the new files, any of them may be the one that's saved.
       spared.links = true
