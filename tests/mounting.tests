@@ -1,6 +1,6 @@
 import ../audit
 import ../device { Device, block_size }
-import ../leftovers { FileSystem, Remnants }
+import ../leftovers { FileSystem, Remnants, max_learner_size, max_name_size }
 import ./helpers { classroom, writing, zeros }
 
 // Where the classroom's tables start. Its data starts at block 6.
@@ -24,6 +24,38 @@ test "files are still there after a restart" {
   expect fs.device().writes == 0 and fs.remnants() == Remnants {} and fs.free_blocks() == 17
   fs.sign_in("ann")
   expect fs.list() == ["a", "b"] and fs.read("a") == writing("first ", 2000)
+}
+
+fn check_restart(learner: Str, name: Str, bytes: [u8]) {
+  var fs = FileSystem.format(Device.new(100), 8)
+  fs.sign_in(learner)
+  fs.save(name, bytes)
+  fs = FileSystem.mount(fs.device())
+  expect fs.remnants() == Remnants {}
+  fs.sign_in(learner)
+  expect fs.list() == [name] and fs.read(name) == bytes
+}
+
+test "names of every length are the same after a restart" {
+  for size in 1..=max_name_size {
+    check_restart("L".repeat(min(size, max_learner_size)), "n".repeat(size), "kept")
+  }
+}
+
+type LearnerName = Text where 1 <= it.size <= max_learner_size
+type FileName = Text where 1 <= it.size <= max_name_size
+
+test "any names are the same after a restart" (learner: LearnerName, name: FileName) {
+  check_restart(learner, name, "kept")
+}
+
+test "names with spaces, zeros or accents are the same after a restart" {
+  name = each(" a ", "\0", "a\0", "\0a", "Zoë/..\n")
+  check_restart(name, name, "kept")
+}
+
+test "a file whose size takes more than two bytes is the same after a restart" {
+  check_restart("ann", "novel", writing("chapter ", 70_001))
 }
 
 test "a turn that ended without a sign-out leaves nothing for the next learner" {
