@@ -1,11 +1,27 @@
 # Notes
 
 ## Open questions
+- **Can the device be damaged?** The spec doesn't say, and the tables have no checksums. If a turn
+  ends without a sign-out and one byte of a record is then changed, a learner's file can point at a
+  block that another learner deleted, and they can read it. Checksums would catch accidents, but
+  they'd change the device's format.
+- **Can the power fail inside a call?** It's taken not to. If it could, the file that was being
+  written might be left part old and part new. Preventing that takes more writes, and spare blocks.
+- **Should one learner be able to fill the device?** There are no quotas, so they can. Nobody else
+  can then add to their files, and the audit is refused. The counts also show how much others have
+  used. The alternative is a quota for each learner, and room that's kept for the audit.
+- **Should the audit fail a device that has remnants when it starts?** After a turn with no
+  sign-out, it scrubs them and passes. The alternative is to sweep first, and report them.
 - **Who may sign in?** The spec doesn't say how learners prove who they are. The package believes
   the name that it's given, so passwords are the job of the program that imports it.
 - **How does the scrubber know that a block is about to be overwritten?** The spec doesn't say.
   Here the program announces a write before it makes it. New data also goes to blocks that hold
   remnants first, announced or not.
+- **Should a plan cover a save of no bytes, or outlast a shorter save?** It does neither. A size of
+  0 cancels a plan, so idle time may scrub a block of tables, or a file's last block, just before an
+  empty save changes it. Any save ends a plan, so a new file that's written in pieces has to be
+  planned after its first save, or idle time scrubs the blocks that the rest will overwrite. The
+  alternative is a separate call that cancels a plan.
 - **Should live files be hidden from someone who has the raw device?** The spec only speaks of
   deleted ones, so nothing is encrypted.
 
@@ -27,12 +43,13 @@
 - A read stops at the file's end, and a write of no bytes changes nothing, even past the end.
 - Blocks and file numbers are shared by all the learners, with no quotas. Zeros take space too.
 - `idle` and `sign_out` also work when nobody is signed in, as after a restart.
-- A plan ends when its file is saved or written that far, or at sign-out. It doesn't hold any space,
-  or a file number, and a new file can be planned even if no number is free.
-  While a plan changes how many blocks a file has, idle time leaves all the old links for later. A
-  plan for less than a file's size is taken to be a save that shortens it, so its record's block and
-  its last block are left too.
-  A save of no bytes can't be planned, since a size of 0 cancels a plan.
-- `mount` refuses a device whose tables are damaged, and doesn't repair it.
+- A plan ends at any save of its file, when a write gets that far, or at sign-out. It goes with the
+  name, so it outlasts a remove, and doesn't follow a rename.
+- A plan holds no space and no file number, and a new file can be planned with no number free.
+- While a plan changes how many blocks a file has, idle time leaves all the old links for later.
+- A plan for less than a file's size is taken to be a save that shortens it, so idle time leaves
+  its record's block and its last block too.
+- `mount` refuses a device whose tables are inconsistent, and doesn't repair it. Stray bytes in a
+  file's slot or record, outside what the file uses, are remnants.
 - The audit needs room for one more file of two blocks. Its sign-outs scrub the whole device, so use
   `audit.sweep` to see what was there before.

@@ -193,8 +193,9 @@ pub fn FileSystem.idle(edit self, max_writes: Size) -> ignorable Int {
 }
 
 // Says that a file, which needn't exist yet, is about to be written up to `size`. Idle time then
-// skips the blocks that this will overwrite. The plan ends when the file is saved or written that
-// far, or at sign-out, and a size of 0 cancels it. It doesn't hold the space against other writes.
+// skips the blocks that this will overwrite. The plan ends at any `save` of the file, when a write
+// gets that far, or at sign-out, and a size of 0 cancels it. So to write a new file in pieces, save
+// it first and then plan the rest. A plan doesn't hold the space against other writes.
 pub fn FileSystem.plan_write(edit self, name: Str, size: Size) fails Problem {
   claim identical(@volume, old @volume) and @learner() == (old self).learner()
 
