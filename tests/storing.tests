@@ -1,6 +1,6 @@
 // Stores devices and loads them again, with and without an accident in between.
 
-import ../device { Device }
+import ../device { Device, block_size }
 import ../leftovers { FileSystem }
 
 const letter = "Dear Maya, I miss you."
@@ -64,4 +64,81 @@ test "a changed bit in Bo's record doesn't give him Ann's letter" {
   expect stored[first_block] == 6
   stored[first_block] = 7
   expect sums_in(stored) == none
+}
+
+// A device of up to three blocks, which are blank but for some bytes.
+data Sample { blocks: u8, marks: List<(u16, u8)> }
+
+fn Sample.device(self) -> Device {
+  var bytes = List.filled(Int(@blocks) % 4 * block_size, u8(0))
+  if not bytes.is_empty() {
+    for (at, byte) in @marks { bytes[Int(at) % bytes.size] = byte }
+  }
+
+  Device.from_image(bytes)
+}
+
+// The last two involve a copy of another device.
+type Accident =
+  | overwritten(u16, List<u8>)
+  | inserted(u16, List<u8>)
+  | swapped(u16, u16)
+  | cut_short(u16)
+  | lost_blocks(u8)
+  | gained_blocks(u8)
+  | added(List<u8>)
+  | followed_by_another
+  | joined_to_another(u16)
+
+fn suffer(take bytes: List<u8>, accident: Accident, other: [u8]) -> List<u8> {
+  size = bytes.size
+  match accident {
+    :overwritten(at, noise) => {
+      (start, rest) = split(bytes, at)
+      concat([start, noise, rest[min(noise.size, rest.size)..]])
+    }
+    :inserted(at, noise) => {
+      (start, rest) = split(bytes, at)
+      concat([start, noise, rest])
+    }
+    :swapped(a, b) => {
+      if size > 0 { bytes.swap(Int(a) % size, Int(b) % size) }
+      bytes
+    }
+    :cut_short(at) => split(bytes, at).0
+    :lost_blocks(count) => bytes[..max(size - Int(count) % 4 * block_size, 0)]
+    :gained_blocks(count) => bytes + List.filled(Int(count) % 4 * block_size, u8(0))
+    :added(noise) => bytes + noise
+    :followed_by_another => concat([bytes, other])
+    :joined_to_another(at) => {
+      (start, _) = split(bytes, at)
+      concat([start, other[min(start.size, other.size)..]])
+    }
+  }
+}
+
+fn split(bytes: [u8], at: u16) -> ([u8], [u8]) {
+  edge = Int(at) % (bytes.size + 1)
+  (bytes[..edge], bytes[edge..])
+}
+
+test "whatever happens to a copy, it loads as a device that was stored, or is refused" (
+  sample: Sample,
+  other_sample: Sample,
+  accidents: List<Accident>,
+) {
+  (device, other) = (sample.device(), other_sample.device())
+  var stored = store(device)
+  expect load(stored).bytes == device.bytes
+
+  for accident in accidents {
+    stored = suffer(stored, accident, store(other))
+    if stored == store(device) {
+      expect load(stored).bytes == device.bytes
+    } else if stored == store(other) {
+      expect load(stored).bytes == other.bytes
+    } else {
+      expect load(stored) fails _
+    }
+  }
 }
