@@ -1,10 +1,6 @@
 # Notes
 
 ## Open questions
-- **Can the device be damaged?** The spec doesn't say, and the tables have no checksums. If a turn
-  ends without a sign-out and one byte of a record is then changed, a learner's file can point at a
-  block that another learner deleted, and they can read it. Checksums would catch accidents, but
-  they'd change the device's format.
 - **Can the power fail inside a call?** It's taken not to. If it could, the file that was being
   written might be left part old and part new. Preventing that takes more writes, and spare blocks.
 - **Should one learner be able to fill the device?** There are no quotas, so they can. Nobody else
@@ -34,6 +30,9 @@
 6. Scrubbing only writes to a block that holds remnants, writes it once, and skips it if it's about
    to be overwritten anyway.
 7. The audit doesn't pass a device that kept the marked text.
+8. A sealed copy loads as exactly the device that was stored, and one that an accident has changed
+   is refused.
+9. A sealed copy that's made after I sign out holds no trace of what I deleted.
 
 ## Other rules
 - Names of learners and files are compared byte for byte, so "Ann" and "ann" are two learners. A
@@ -51,5 +50,7 @@
   its record's block and its last block too.
 - `mount` refuses a device whose tables are inconsistent, and doesn't repair it. Stray bytes in a
   file's slot or record, outside what the file uses, are remnants.
+- A sealed copy depends only on the device's present bytes, so a loaded device counts its writes
+  from 0. Any device can be sealed, formatted or not. `Device.from_image` refuses a sealed copy.
 - The audit needs room for one more file of two blocks. Its sign-outs scrub the whole device, so use
   `audit.sweep` to see what was there before.

@@ -3,7 +3,15 @@
 
 pub module
 
+import xxh
+
 pub const block_size = 1024
+
+// A sealed copy is a seal, and then the device's bytes. The seal is the magic text, how many bytes
+// follow it (8 bytes) and their XXH64 hash (8 bytes), with both numbers little-endian. It's shorter
+// than a block, so neither a sealed copy nor a raw image can be taken for the other.
+pub const seal_size = 24
+const seal_magic = "LEFTSEAL"
 
 // Blocks are numbered with 32 bits on the device.
 pub type BlockCount = Int where 0 <= it <= 0xffff_ffff
@@ -14,6 +22,7 @@ pub type Device {
   // How many blocks have been written.
   pub readonly writes: Size = 0,
 }
+  claim is_image_size(@bytes.size)
 
 // An image isn't a whole number of blocks, or has more of them than can be numbered.
 pub data BadImageSize { size: Size }
@@ -24,18 +33,47 @@ BadImageSize is Shown {
   }
 }
 
+// What was stored isn't a sealed copy, just as it was made.
+pub data DamagedCopy {}
+
+DamagedCopy is Shown {
+  fn text(self) -> Text { "the stored copy is damaged" }
+}
+
 // Returns a device that holds only zeros.
 pub fn Device.new(block_count: BlockCount) -> Device {
   Device { bytes: List.filled(block_count * block_size, u8(0)) }
 }
 
-// Returns a device that holds these bytes, such as those of another device.
+// Returns a device that holds these bytes, such as those of another device. Nothing shows whether
+// they're the bytes that were meant, so store a device as a sealed copy instead.
 pub fn Device.from_image(take bytes: List<u8>) -> Device fails BadImageSize {
-  if bytes.size % block_size != 0 or BlockCount.of(bytes.size / block_size) is none {
-    fail BadImageSize { size: bytes.size }
-  }
-
+  if not is_image_size(bytes.size) { fail BadImageSize { size: bytes.size } }
   Device { bytes }
+}
+
+fn is_image_size(size: Size) -> Bool {
+  size % block_size == 0 and BlockCount.of(size / block_size) is not none
+}
+
+// Returns a copy to store, which has all of the device's bytes, remnants included.
+pub fn Device.sealed(self) -> List<u8> {
+  claim result.size == seal_size + @bytes.size and result[seal_size..] == @bytes
+
+  concat([seal_of(@bytes), @bytes])
+}
+
+// Returns the device that a sealed copy was made from, unless an accident has changed the copy.
+// It doesn't stop a forger, who can make a new seal.
+pub fn Device.from_sealed(stored: [u8]) -> Device fails DamagedCopy {
+  image = stored.slice(seal_size, stored.size) else fail DamagedCopy {}
+  if not is_image_size(image.size) or stored[..seal_size] != seal_of(image) { fail DamagedCopy {} }
+  Device { bytes: image }
+}
+
+// A CRC wouldn't do here, since it can't tell apart two files that each end with their own CRC.
+fn seal_of(image: [u8]) -> List<u8> {
+  concat([seal_magic, u64(image.size).le_bytes(), xxh.xxh64(image).le_bytes()])
 }
 
 pub fn Device.block_count(self) -> Size { @bytes.size / block_size }

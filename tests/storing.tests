@@ -1,15 +1,10 @@
 // Stores devices and loads them again, with and without an accident in between.
 
-import ../device { Device, block_size }
+import ../device { DamagedCopy, Device, block_size, seal_size }
 import ../leftovers { FileSystem }
 
 const letter = "Dear Maya, I miss you."
 const sums = "7 x 8 = 56, 9 x 6 = 54"
-
-// These two do what README.md tells people to.
-fn store(device: Device) -> List<u8> { device.bytes }
-
-fn load(stored: [u8]) -> Device { Device.from_image(copy stored) }
 
 fn formatted() -> FileSystem { FileSystem.format(Device.new(30), 8) }
 
@@ -19,7 +14,7 @@ fn two_copies() -> (List<u8>, List<u8>) {
   fs.sign_in("ann")
   fs.save("letter", letter)
   fs.sign_out()
-  first = store(fs.device())
+  first = fs.device().sealed()
 
   fs.sign_in("ann")
   fs.remove("letter")
@@ -27,7 +22,7 @@ fn two_copies() -> (List<u8>, List<u8>) {
   fs.sign_in("bo")
   fs.save("sums", sums)
   fs.sign_out()
-  (first, store(fs.device()))
+  (first, fs.device().sealed())
 }
 
 // Bo has his sums, and Ann has removed her letter and is still signed in.
@@ -44,7 +39,7 @@ fn during_a_turn() -> FileSystem {
 
 // Returns what Bo reads as his sums, or none if the copy is refused.
 fn sums_in(stored: [u8]) -> Text? {
-  device = load(stored) catch _ { return none }
+  device = Device.from_sealed(stored) catch _ { return none }
   var fs = FileSystem.mount(device)
   fs.sign_in("bo")
   fs.read("sums").utf8_lossy()
@@ -53,14 +48,15 @@ fn sums_in(stored: [u8]) -> Text? {
 test "a copy that was cut off while it replaced the old one doesn't give Bo Ann's letter" {
   (first, second) = two_copies()
   expect sums_in(second) == sums
-  expect sums_in(concat([second[..6144], first[6144..]])) == none
+  cut = each(6144, seal_size + 6144)
+  expect sums_in(concat([second[..cut], first[cut..]])) == none
 }
 
 test "a changed bit in Bo's record doesn't give him Ann's letter" {
-  var stored = store(during_a_turn().device())
+  var stored = during_a_turn().device().sealed()
   expect sums_in(stored) == sums
 
-  first_block = 4104
+  first_block = seal_size + 4104
   expect stored[first_block] == 6
   stored[first_block] = 7
   expect sums_in(stored) == none
@@ -128,17 +124,17 @@ test "whatever happens to a copy, it loads as a device that was stored, or is re
   accidents: List<Accident>,
 ) {
   (device, other) = (sample.device(), other_sample.device())
-  var stored = store(device)
-  expect load(stored).bytes == device.bytes
+  var stored = device.sealed()
+  expect Device.from_sealed(stored).bytes == device.bytes
 
   for accident in accidents {
-    stored = suffer(stored, accident, store(other))
-    if stored == store(device) {
-      expect load(stored).bytes == device.bytes
-    } else if stored == store(other) {
-      expect load(stored).bytes == other.bytes
+    stored = suffer(stored, accident, other.sealed())
+    if stored == device.sealed() {
+      expect Device.from_sealed(stored).bytes == device.bytes
+    } else if stored == other.sealed() {
+      expect Device.from_sealed(stored).bytes == other.bytes
     } else {
-      expect load(stored) fails _
+      expect Device.from_sealed(stored) fails DamagedCopy {}
     }
   }
 }
