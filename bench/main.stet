@@ -65,4 +65,8 @@ fn main() {
 
   timed("audit", () => if not audit.run(edit fs).passed() { panic("the audit should pass") })
   timed("copy the device, and mount it", () => { _ = FileSystem.mount(fs.device()) })
+
+  var stored = List<u8>()
+  timed("make a sealed copy", () => { stored = fs.device().sealed() })
+  timed("load it", () => { _ = Device.from_sealed(stored) })
 }

@@ -129,7 +129,9 @@ fn take_step(edit fs: FileSystem, model: Model, step: Step, number: Int) {
     }
     :pull_plug(next) => {
       tracked = fs.remnants()
-      fs = FileSystem.mount(fs.device()) catch _ { panic("the device can't be mounted") }
+      loaded = Device.from_sealed(fs.device().sealed()) catch _ { panic("the copy is whole") }
+      expect loaded.bytes == fs.device().bytes
+      fs = FileSystem.mount(loaded) catch _ { panic("the device can't be mounted") }
       expect fs.remnants() == tracked
       check_audit(fs, model)
       fs.sign_in(next.name)

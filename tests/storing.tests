@@ -1,7 +1,9 @@
 // Stores devices and loads them again, with and without an accident in between.
 
-import ../device { DamagedCopy, Device, block_size, seal_size }
-import ../leftovers { FileSystem }
+import crc
+import ../device { BadImageSize, DamagedCopy, Device, block_size, seal_size }
+import ../leftovers { FileSystem, Remnants }
+import ./helpers { zeros }
 
 const letter = "Dear Maya, I miss you."
 const sums = "7 x 8 = 56, 9 x 6 = 54"
@@ -62,11 +64,130 @@ test "a changed bit in Bo's record doesn't give him Ann's letter" {
   expect sums_in(stored) == none
 }
 
+fn files_of(stored: [u8], learner: Str) -> List<(Text, Text)> {
+  var fs = FileSystem.mount(Device.from_sealed(stored))
+  fs.sign_in(learner)
+  fs.list().map(name => (copy name, fs.read(name).utf8_lossy()))
+}
+
+test "each copy has just the files of its own moment" {
+  (first, second) = two_copies()
+  expect files_of(first, "ann") == [("letter", letter)] and files_of(first, "bo").is_empty()
+  expect files_of(second, "bo") == [("sums", sums)] and files_of(second, "ann").is_empty()
+}
+
+fn check_every_join(first: [u8], second: [u8]) {
+  var joined = copy first
+  for at, byte in second {
+    if joined[at] == byte { continue }  // This join gives the same bytes as the one before it.
+    joined[at] = byte
+    if joined != second { expect Device.from_sealed(joined) fails DamagedCopy {} }
+  }
+}
+
+test "the start of one copy and the rest of another are refused, wherever they're joined" {
+  (first, second) = two_copies()
+  check_every_join(first, second)
+  check_every_join(second, first)
+}
+
+test "a join is refused even if all that differs is a file that ends with its own CRC" {
+  copies = [letter, sums].map(text => {
+    var fs = formatted()
+    fs.sign_in("ann")
+    fs.save("checked", concat([text, crc.crc64(0, text).le_bytes()]))
+    fs.device().sealed()
+  })
+
+  check_every_join(copies[0], copies[1])
+}
+
+test "a copy that's made during a turn has its remnants, and the turn goes on" {
+  var fs = during_a_turn()
+  stored = fs.device().sealed()
+  expect stored.size <= 30 * block_size + 1024
+
+  loaded = FileSystem.mount(Device.from_sealed(stored))
+  expect loaded.device().bytes == fs.device().bytes and loaded.device().writes == 0
+  expect loaded.remnants() == Remnants { freed_blocks: 1, directory_slots: 1, file_records: 1 }
+  expect fs.list().is_empty() and fs.sign_out() == 3
+}
+
+// test/every_bit.stet does the same for the rest of the copy.
+test "a copy is refused if any bit of its seal has changed" {
+  var stored = during_a_turn().device().sealed()
+  stored[each(0..seal_size)] ^= u8(1) << each(0..8)
+  expect Device.from_sealed(stored) fails DamagedCopy {}
+}
+
+test "a copy of the wrong size, a raw image and zeros are all refused as damaged" {
+  fs = during_a_turn()
+  stored = fs.device().sealed()
+  wrong: List<List<u8>> = [
+    stored[..stored.size - 1],
+    stored[..stored.size - 1024],
+    stored + zeros(1024),
+    [],
+    fs.device().bytes,
+    zeros(stored.size),
+    zeros(seal_size),
+  ]
+
+  for bytes in wrong { expect Device.from_sealed(bytes) fails DamagedCopy {} }
+  expect "{DamagedCopy {}}" == "the stored copy is damaged"
+}
+
+test "a raw image still loads and mounts, and a sealed copy isn't one" {
+  fs = during_a_turn()
+  expect FileSystem.mount(Device.from_image(fs.device().bytes)).remnants() == fs.remnants()
+  expect Device.from_image(fs.device().sealed()) fails BadImageSize { .. }
+}
+
+test "a copy that's made after sign-out has no trace of a removed file" {
+  var fs = formatted()
+  fs.sign_in("ann")
+  fs.save("letter", letter)
+  fs.remove("letter")
+  fs.sign_out()
+  expect fs.device().sealed() == formatted().device().sealed()
+}
+
+// People keep copies for a long time. This hash is XXH64's published one, of no bytes.
+test "the seal's format stays the same" {
+  expect Device.new(0).sealed()
+    == concat(["LEFTSEAL", zeros(8), u64(0xef46_db37_51d8_e999).le_bytes()])
+  expect Device.new(1).sealed()[8..16] == [0, 4, 0, 0, 0, 0, 0, 0]
+}
+
+// This follows README.md.
+fn rescue(stored: [u8], block_count: Size) -> FileSystem {
+  var image = copy stored[min(seal_size, stored.size)..]
+  image.truncate(block_count * block_size)
+  image.grow_to(block_count * block_size, 0)
+  FileSystem.mount(Device.from_image(image))
+}
+
+test "work can be rescued from a refused copy, which can show Bo Ann's letter" {
+  (first, second) = two_copies()
+  outcomes: List<(List<u8>, Text)> = [
+    (second[..8000], sums),
+    (second + zeros(5), sums),
+    (concat([second[..6144], first[6144..]]), letter),
+  ]
+
+  for (refused, text) in outcomes {
+    expect Device.from_sealed(refused) fails DamagedCopy {}
+    var fs = rescue(refused, 30)
+    fs.sign_in("bo")
+    expect fs.read("sums") == text.bytes
+  }
+}
+
 // A device of up to three blocks, which are blank but for some bytes.
 data Sample { blocks: u8, marks: List<(u16, u8)> }
 
 fn Sample.device(self) -> Device {
-  var bytes = List.filled(Int(@blocks) % 4 * block_size, u8(0))
+  var bytes = zeros(Int(@blocks) % 4 * block_size)
   if not bytes.is_empty() {
     for (at, byte) in @marks { bytes[Int(at) % bytes.size] = byte }
   }
@@ -103,7 +224,7 @@ fn suffer(take bytes: List<u8>, accident: Accident, other: [u8]) -> List<u8> {
     }
     :cut_short(at) => split(bytes, at).0
     :lost_blocks(count) => bytes[..max(size - Int(count) % 4 * block_size, 0)]
-    :gained_blocks(count) => bytes + List.filled(Int(count) % 4 * block_size, u8(0))
+    :gained_blocks(count) => bytes + zeros(Int(count) % 4 * block_size)
     :added(noise) => bytes + noise
     :followed_by_another => concat([bytes, other])
     :joined_to_another(at) => {
