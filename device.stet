@@ -59,6 +59,7 @@ fn is_image_size(size: Size) -> Bool {
 // Returns a copy to store, which has all of the device's bytes, remnants included.
 pub fn Device.sealed(self) -> List<u8> {
   claim result.size == seal_size + @bytes.size and result[seal_size..] == @bytes
+  claim gives_its_size(result)
 
   concat([seal_of(@bytes), @bytes])
 }
@@ -66,6 +67,8 @@ pub fn Device.sealed(self) -> List<u8> {
 // Returns the device that a sealed copy was made from, unless an accident has changed the copy.
 // It doesn't stop a forger, who can make a new seal.
 pub fn Device.from_sealed(stored: [u8]) -> Device fails DamagedCopy {
+  claim if succeeds { result.sealed() == stored and gives_its_size(stored) }
+
   image = stored.slice(seal_size, stored.size) else fail DamagedCopy {}
   if not is_image_size(image.size) or stored[..seal_size] != seal_of(image) { fail DamagedCopy {} }
   Device { bytes: image }
@@ -117,4 +120,9 @@ pub spec fn Device.blocks(self, first: Int, end: Int) -> [u8] {
   } else {
     []
   }
+}
+
+// Whether a copy has just as many bytes as its seal says.
+pub spec fn gives_its_size(stored: [u8]) -> Bool {
+  stored.size >= seal_size and little_endian(stored[8..16]) == stored.size - seal_size
 }

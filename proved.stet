@@ -1,6 +1,7 @@
 // Rules about several calls, in a learner's terms. Nothing runs these functions, but `stet prove`
 // shows that each returns true, whatever the file system held before.
 
+import ./device { Device }
 import ./leftovers { FileSystem }
 
 pub fn resizing_reveals_zeros(edit fs: FileSystem, name: Str, size: Size) -> Bool {
@@ -53,6 +54,42 @@ pub fn saving_is_private(
   fs.save(name, secret)
   fs.sign_out()
   read_as(edit fs, reader, asked) == before
+}
+
+pub fn a_sealed_copy_loads_as_it_was(device: Device) -> Bool {
+  claim succeeds and result
+
+  Device.from_sealed(device.sealed()).bytes == device.bytes
+}
+
+pub fn a_copy_depends_only_on_the_bytes(device: Device, other: Device) -> Bool {
+  claim result
+
+  (device.sealed() == other.sealed()) == (device.bytes == other.bytes)
+}
+
+pub fn a_copy_that_was_cut_short_is_refused(device: Device, size: Size) -> Bool {
+  claim result
+
+  stored = device.sealed()
+  size >= stored.size or is_refused(stored[..size])
+}
+
+pub fn a_copy_that_was_added_to_is_refused(device: Device, extra: [u8]) -> Bool {
+  claim result
+
+  extra.is_empty() or is_refused(concat([device.sealed(), extra]))
+}
+
+pub fn a_raw_image_is_refused(device: Device) -> Bool {
+  claim result
+
+  is_refused(device.bytes)
+}
+
+fn is_refused(stored: [u8]) -> Bool {
+  _ = Device.from_sealed(stored) catch _ { return true }
+  false
 }
 
 fn read_as(edit fs: FileSystem, learner: Str, name: Str) -> List<u8>? {
