@@ -136,3 +136,16 @@ test "an audit that's refused leaves the remnants that were there" {
   expect run(edit fs) fails Problem.no_space
   expect fs.remnants().freed_blocks == 1 and fs.device().bytes == before
 }
+
+test "the audit fails a device where a deleted letter outlasted a restart" {
+  var fs = FileSystem.format(Device.new(30), 8)
+  fs.sign_in("ann")
+  fs.save("letter", "Dear Maya, I miss you.")
+  fs.remove("letter")
+  fs = FileSystem.mount(fs.device())
+  expect sweep(fs.device()).size == 3
+
+  report = run(edit fs)
+  expect not report.passed()
+  expect "{report}".ends_with("\nPlaces with remnants before the audit: 3\nThe audit FAILED.")
+}
