@@ -64,6 +64,9 @@ pub fn run(edit fs: FileSystem) -> Report fails Problem | MountError {
   // An audit that's refused changes nothing.
   claim if fails Problem(_) { identical(fs, old fs) }
 
+  // It never passes a device where a sweep would have found something.
+  claim if succeeds and result.passed() { sweep((old fs).device()).is_empty() }
+
   fs.check_new_turn(most_blocks * block_size)
   run_with(edit fs, (edit audited) => { audited.sign_out() }) catch Problem(_) {
     panic("there was room for the audit, and each trial gives its room back")

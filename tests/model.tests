@@ -152,7 +152,8 @@ fn check_plan(take fs: FileSystem, name: Str, bytes: [u8]) {
   }
 }
 
-// An audit with room passes, and leaves what a sign-out would. One with none changes nothing.
+// An audit with room leaves what a sign-out would, and passes only if that's what was there. One
+// with no room changes nothing.
 fn check_audit(take fs: FileSystem, model: Model) {
   var expected = copy fs
   if model.files.size == model.max_files {
@@ -160,8 +161,11 @@ fn check_audit(take fs: FileSystem, model: Model) {
   } else if model.free_blocks() < 2 {
     expect audit.run(edit fs) fails Problem.no_space
   } else {
-    expect audit.run(edit fs).passed() catch _ { false }
+    before = copy fs
+    report = audit.run(edit fs) catch _ { panic("there's room for the audit") }
     expected.sign_out()
+    expect report.trials.size == 4 and report.trials.all(trial => trial.passed())
+    expect report.passed() == (before.device().bytes == expected.device().bytes)
   }
 
   expect fs.remnants() == expected.remnants() and fs.device().bytes == expected.device().bytes
