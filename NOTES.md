@@ -6,8 +6,6 @@
 - **Should one learner be able to fill the device?** There are no quotas, so they can. Nobody else
   can then add to their files, and the audit is refused. The counts also show how much others have
   used. The alternative is a quota for each learner, and room that's kept for the audit.
-- **Should the audit fail a device that has remnants when it starts?** After a turn with no
-  sign-out, it scrubs them and passes. The alternative is to sweep first, and report them.
 - **Who may sign in?** The spec doesn't say how learners prove who they are. The package believes
   the name that it's given, so passwords are the job of the program that imports it.
 - **How does the scrubber know that a block is about to be overwritten?** The spec doesn't say.
@@ -29,7 +27,7 @@
 5. What I keep reads back as I wrote it, whatever is scrubbed, and a refused call changes nothing.
 6. Scrubbing only writes to a block that holds remnants, writes it once, and skips it if it's about
    to be overwritten anyway.
-7. The audit doesn't pass a device that kept the marked text.
+7. The audit doesn't pass a device that kept the marked text, or that held remnants when it began.
 8. A sealed copy loads as exactly the device that was stored, and one that an accident has changed
    is refused.
 9. A sealed copy that's made after I sign out holds no trace of what I deleted.
@@ -52,5 +50,8 @@
   file's slot or record, outside what the file uses, are remnants.
 - A sealed copy depends only on the device's present bytes, so a loaded device counts its writes
   from 0. Any device can be sealed, formatted or not. `Device.from_image` refuses a sealed copy.
-- The audit needs room for one more file of two blocks. Its sign-outs scrub the whole device, so use
-  `audit.sweep` to see what was there before.
+- The audit needs room for one more file of two blocks. One that's refused reports nothing, so use
+  `audit.sweep` to look for remnants on a full device.
+- If the audit begins with remnants, it still runs every trial and scrubs the device, so the next
+  one passes. The report says where they were, and never their bytes. Just above its verdict, it
+  prints "Places with remnants before the audit: N", where N counts a sweep's findings.

@@ -39,9 +39,15 @@ pub fn Trial.passed(self) -> Bool {
   @before_sign_out > 0 and @after_sign_out == 0 and @strays.is_empty()
 }
 
-pub data Report { trials: List<Trial> }
+pub data Report {
+  trials: List<Trial>,
+  // What a sweep found when the audit began.
+  remnants_before: List<Finding> = [],
+}
 
-pub fn Report.passed(self) -> Bool { @trials.all(trial => trial.passed()) }
+pub fn Report.passed(self) -> Bool {
+  @remnants_before.is_empty() and @trials.all(trial => trial.passed())
+}
 
 Report is Shown {
   fn text(self) -> Text {
@@ -53,19 +59,25 @@ Report is Shown {
       out.add("{trial.strays.size}\n".pad_start(15))
     }
 
+    if not @remnants_before.is_empty() {
+      out.add("Places with remnants before the audit: {@remnants_before.size}\n")
+    }
+
     out + if @passed() { "The audit passed." } else { "The audit FAILED." }
   }
 }
 
 // Takes a turn as a new learner for each kind of place that can hold text. It plants marked text
 // there, deletes it, signs out and searches the raw device. Nobody can be signed in, and there has
-// to be room for one more file of two blocks. The learners' files are left as they were.
+// to be room for one more file of two blocks. The learners' files are left as they were. Any
+// remnants that were already there fail the audit, and are scrubbed.
 pub fn run(edit fs: FileSystem) -> Report fails Problem | MountError {
   // An audit that's refused changes nothing.
   claim if fails Problem(_) { identical(fs, old fs) }
 
   // It never passes a device where a sweep would have found something.
   claim if succeeds and result.passed() { sweep((old fs).device()).is_empty() }
+  claim if succeeds { result.remnants_before == sweep((old fs).device()) }
 
   fs.check_new_turn(most_blocks * block_size)
   run_with(edit fs, (edit audited) => { audited.sign_out() }) catch Problem(_) {
@@ -76,6 +88,8 @@ pub fn run(edit fs: FileSystem) -> Report fails Problem | MountError {
 // The tests pass a faulty `sign_out`, to show that the audit can fail.
 fn run_with(edit fs: FileSystem, sign_out: fn(edit FileSystem)) -> Report
     fails Problem | MountError {
+  // This has to come first, since the trials write over remnants and scrub the rest.
+  remnants_before = sweep(fs.device())
   tag = unused_tag(fs.device())
   var trials = List<Trial>()
   for place in [Place.freed_block, :block_end, :directory_slot, :file_record] {
@@ -101,7 +115,7 @@ fn run_with(edit fs: FileSystem, sign_out: fn(edit FileSystem)) -> Report
     }
   }
 
-  Report { trials }
+  Report { trials, remnants_before }
 }
 
 // Returns text that's nowhere on the device, so that no learner's name or writing can be mistaken

@@ -137,15 +137,71 @@ test "an audit that's refused leaves the remnants that were there" {
   expect fs.remnants().freed_blocks == 1 and fs.device().bytes == before
 }
 
-test "the audit fails a device where a deleted letter outlasted a restart" {
+// Returns a device of 30 blocks, where Ann has saved a file and is still signed in.
+fn with_letter(text: [u8]) -> FileSystem {
   var fs = FileSystem.format(Device.new(30), 8)
   fs.sign_in("ann")
-  fs.save("letter", "Dear Maya, I miss you.")
+  fs.save("letter", text)
+  fs
+}
+
+const letter = "Dear Maya, I miss you."
+
+test "the audit fails a device where a deleted letter outlasted a restart" {
+  var fs = with_letter(letter)
   fs.remove("letter")
   fs = FileSystem.mount(fs.device())
-  expect sweep(fs.device()).size == 3
+  found = sweep(fs.device())
+  expect found.map(it => it.place) == [:directory_slot, :file_record, :freed_block]
 
   report = run(edit fs)
+  expect report.remnants_before == found and not report.passed()
+  expect report.trials.size == 4 and report.trials.all(trial => trial.passed())
+  expect "{report}" == """
+    place           marks before sign-out  marks after  stray places
+    freed block                       227            0             0
+    end of a block                    113            0             0
+    directory slot                      1            0             0
+    file record                         1            0             0
+    Places with remnants before the audit: 3
+    The audit FAILED.
+    """
+
+  expect sweep(fs.device()).is_empty()
+  var never_used = FileSystem.format(Device.new(30), 8)
+  second = run(edit fs)
+  expect second.passed() and "{second}" == "{run(edit never_used)}"
+}
+
+test "the audit lists what was cut from a file before a restart, and keeps the rest" {
+  var fs = with_letter(writing("p", 2500))
+  fs.resize("letter", 10)
+  fs = FileSystem.mount(fs.device())
+  report = run(edit fs)
   expect not report.passed()
-  expect "{report}".ends_with("\nPlaces with remnants before the audit: 3\nThe audit FAILED.")
+  expect report.remnants_before.map(it => it.place)
+    == [:block_link, :block_link, :block_end, :freed_block, :freed_block]
+
+  fs.sign_in("ann")
+  expect fs.read("letter") == writing("p", 10)
+}
+
+test "the audit fails a device that was formatted again, until there's been a sign-out" {
+  var fs = with_letter(letter)
+  fs.sign_out()
+  fs = FileSystem.format(fs.device(), 8)
+  signs_out = each(false, true)
+  if signs_out { fs.sign_out() }
+  report = run(edit fs)
+  expect report.passed() == signs_out
+  expect report.remnants_before.size == if signs_out { 0 } else { 3 }
+}
+
+test "an old remnant that looks like the audit's marks doesn't count against a trial" {
+  var fs = with_letter(writing("AUDIT#0-0AUDIT#0-1AUDIT#0-2AUDIT#0-3", 5000))
+  fs.remove("letter")
+  fs = FileSystem.mount(fs.device())
+  report = run(edit fs)
+  expect not report.passed() and report.trials.all(trial => trial.passed())
+  expect report.trials.map(trial => trial.before_sign_out) == [227, 113, 1, 1]
 }

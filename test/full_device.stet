@@ -31,7 +31,12 @@ fn main() {
   tracked = fs.remnants()
   fs = FileSystem.mount(Device.from_sealed(fs.device().sealed()))
   check(fs.remnants() == tracked, "a restart finds the same remnants")
-  dirty_blocks = Set.of(audit.sweep(fs.device()).map(found => found.start / block_size)).size
+  swept = audit.sweep(fs.device())
+  var audited = copy fs
+  report = audit.run(edit audited)
+  check(not report.passed() and report.remnants_before == swept, "an audit reports them")
+
+  dirty_blocks = Set.of(swept.map(found => found.start / block_size)).size
   check(fs.sign_out() == dirty_blocks, "each block with remnants takes one write")
   check(not fs.device().bytes.contains("SECRET"), "nothing deleted remains")
   check(not fs.device().sealed().contains("SECRET"), "nor is it in a sealed copy")

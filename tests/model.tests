@@ -165,6 +165,7 @@ fn check_audit(take fs: FileSystem, model: Model) {
     report = audit.run(edit fs) catch _ { panic("there's room for the audit") }
     expected.sign_out()
     expect report.trials.size == 4 and report.trials.all(trial => trial.passed())
+    expect report.remnants_before == sweep(before)
     expect report.passed() == (before.device().bytes == expected.device().bytes)
   }
 
