@@ -1,23 +1,7 @@
 # Notes
 
 ## Open questions
-- **Can the power fail inside a call?** It's taken not to. If it could, the file that was being
-  written might be left part old and part new. Preventing that takes more writes, and spare blocks.
-- **Should one learner be able to fill the device?** There are no quotas, so they can. Nobody else
-  can then add to their files, and the audit is refused. The counts also show how much others have
-  used. The alternative is a quota for each learner, and room that's kept for the audit.
-- **Who may sign in?** The spec doesn't say how learners prove who they are. The package believes
-  the name that it's given, so passwords are the job of the program that imports it.
-- **How does the scrubber know that a block is about to be overwritten?** The spec doesn't say.
-  Here the program announces a write before it makes it. New data also goes to blocks that hold
-  remnants first, announced or not.
-- **Should a plan cover a save of no bytes, or outlast a shorter save?** It does neither. A size of
-  0 cancels a plan, so idle time may scrub a block of tables, or a file's last block, just before an
-  empty save changes it. Any save ends a plan, so a new file that's written in pieces has to be
-  planned after its first save, or idle time scrubs the blocks that the rest will overwrite. The
-  alternative is a separate call that cancels a plan.
-- **Should live files be hidden from someone who has the raw device?** The spec only speaks of
-  deleted ones, so nothing is encrypted.
+None.
 
 ## Rules that must always hold
 1. When I make a file longer, the new part is all zeros.
@@ -42,6 +26,8 @@
 - `idle` and `sign_out` also work when nobody is signed in, as after a restart.
 - A plan ends at any save of its file, when a write gets that far, or at sign-out. It goes with the
   name, so it outlasts a remove, and doesn't follow a rename.
+- A size of 0 cancels a plan, so an empty save can't be planned. A new file that's written in pieces
+  has to be planned after its first save, or idle time scrubs blocks that the rest will overwrite.
 - A plan holds no space and no file number, and a new file can be planned with no number free.
 - While a plan changes how many blocks a file has, idle time leaves all the old links for later.
 - A plan for less than a file's size is taken to be a save that shortens it, so idle time leaves
