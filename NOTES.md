@@ -7,7 +7,8 @@ None.
 1. When I make a file longer, the new part is all zeros.
 2. Once I've signed out, no name or content that I deleted is anywhere on the device.
 3. I'm never given a block that still holds what someone else wrote.
-4. Nobody else can list, read or change my files.
+4. Nobody else can list, read or change my files. Only erasing me deletes them for me, or ends my
+   share.
 5. What I keep reads back as I wrote it, whatever is scrubbed, and a refused call changes nothing.
 6. Scrubbing only writes to a block that holds remnants, writes it once, and skips it if it's about
    to be overwritten anyway.
@@ -15,6 +16,11 @@ None.
 8. A sealed copy loads as exactly the device that was stored, and one that an accident has changed
    is refused.
 9. A sealed copy that's made after I sign out holds no trace of what I deleted.
+10. If I have a share, I can always fill it and never pass it, and no answer about my files or my
+    room depends on other learners.
+11. Once I'm erased, nothing of mine is on the device, not even my name, and everyone else's files
+    and shares are as they were.
+12. While anyone has a share, the audit has room.
 
 ## Other rules
 - Names of learners and files are compared byte for byte, so "Ann" and "ann" are two learners. A
@@ -22,7 +28,12 @@ None.
 - `list` gives names in the order of their bytes.
 - `rename` never replaces another file.
 - A read stops at the file's end, and a write of no bytes changes nothing, even past the end.
-- Blocks and file numbers are shared by all the learners, with no quotas. Zeros take space too.
+- Zeros take space too, in a share or in the common room.
+- A share of 0 and 0 is still a share. It takes a file number, and its learner can save nothing.
+- Giving a share doesn't scrub the device. Erasing scrubs everyone's remnants.
+- Erasing a name that couldn't sign in is refused as not on the roll. So is erasing a learner with
+  no share who removed their last file before a restart. `sign_out` scrubs what they left.
+- Erasing leaves a learner's name wherever someone else has written it in a file, or a file's name.
 - `idle` and `sign_out` also work when nobody is signed in, as after a restart.
 - A plan ends at any save of its file, when a write gets that far, or at sign-out. It goes with the
   name, so it outlasts a remove, and doesn't follow a rename.
@@ -33,7 +44,11 @@ None.
 - A plan for less than a file's size is taken to be a save that shortens it, so idle time leaves
   its record's block and its last block too.
 - `mount` refuses a device whose tables are inconsistent, and doesn't repair it. Stray bytes in a
-  file's slot or record, outside what the file uses, are remnants.
+  file's slot or record, outside what the file uses, are remnants. So is anything in the slot that
+  has a share's number.
+- Shares are damaged if a learner has two, or uses more than theirs, or if the common room is below
+  zero. `audit.sweep` accepts the last, since the audit sweeps while it's using its own room.
+- A version of this package from before shares refuses a device that has any, as damaged.
 - A sealed copy depends only on the device's present bytes, so a loaded device counts its writes
   from 0. Any device can be sealed, formatted or not. `Device.from_image` refuses a sealed copy.
 - The audit needs room for one more file of two blocks. One that's refused reports nothing, so use
