@@ -8,6 +8,7 @@ pub module
 import ./device { Device, block_size }
 import ./internal/catalog { Catalog, has_unique_names, number_of }
 import ./internal/layout { Layout, blocks_for }
+import ./internal/room
 import ./internal/volume { PlannedWrite, Volume, overwritten, part_of, resized }
 
 // The longest names that the device's format has room for, in bytes.
@@ -18,6 +19,9 @@ pub const max_learner_size = layout.max_learner_size
 const sign_out_batch = 4096
 
 pub type MountError = catalog.MountError
+
+// A number of blocks, and a number of files.
+pub type Room = room.Room
 
 pub type Problem =
   | device_too_small
@@ -55,6 +59,9 @@ pub data Remnants {
   // A link has no name or content, but shows how long a deleted file was.
   block_links: Int = 0,
 }
+
+// A learner's line on the roll.
+pub data RollEntry { learner: Text, used: Room }
 
 type Session {
   learner: Text,
@@ -125,6 +132,8 @@ pub fn FileSystem.device(self) -> read Device { @volume.store.device }
 
 pub fn FileSystem.free_blocks(self) -> Int { @volume.store.free_blocks() }
 
+pub fn FileSystem.free_files(self) -> Int { @volume.unused_numbers.size }
+
 pub fn FileSystem.remnants(self) -> Remnants {
   Remnants {
     freed_blocks: @volume.store.freed.size,
@@ -137,6 +146,15 @@ pub fn FileSystem.remnants(self) -> Remnants {
 
 // How many of the device's writes were made only to wipe remnants.
 pub fn FileSystem.scrub_writes(self) -> Size { @volume.store.scrub_writes }
+
+// Lists everyone who has a file, in the order of their names' bytes. It's for between turns.
+pub fn FileSystem.roll(self) -> List<RollEntry> fails Problem {
+  if @session is not none { fail :already_signed_in }
+
+  var entries = catalog.usage(@volume.files).map((learner, used) => RollEntry { learner, used })
+  entries.sort_by(entry => entry.learner[..])
+  entries
+}
 
 // Starts a learner's turn. It's up to the caller to check that they are who they say.
 pub fn FileSystem.sign_in(edit self, learner: Str) fails Problem {

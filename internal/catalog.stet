@@ -2,6 +2,7 @@
 
 import ../device { Device, block_size }
 import ./layout { Layout, Record, blocks_for }
+import ./room { Room }
 import ./store { Offset, nonzero_size }
 
 pub data File { owner: Text, name: Text, size: Size = 0, blocks: List<u32> = [] }
@@ -11,6 +12,19 @@ pub fn File.record(self) -> [u8; layout.record_size] {
 
   first_block = @blocks.first() else 0
   layout.encode_record(Record { size: u64(@size), first_block, owner: @owner })
+}
+
+pub fn File.room(self) -> Room { Room { blocks: @blocks.size, files: 1 } }
+
+// Returns how much room each learner's files take, for those who have any.
+pub fn usage(files: [File?]) -> Map<Text, Room> {
+  var totals = Map<Text, Room>()
+  for entry in files {
+    file = entry else continue
+    totals[file.owner] = file.room().plus(totals.get(file.owner) else Room {})
+  }
+
+  totals
 }
 
 pub data Catalog {

@@ -1,5 +1,5 @@
 import ../device { Device }
-import ../leftovers { FileSystem }
+import ../leftovers { FileSystem, Room }
 
 // Returns a file system with 8 files and 20 data blocks, where Ann is signed in.
 pub fn classroom() -> FileSystem {
@@ -7,6 +7,24 @@ pub fn classroom() -> FileSystem {
   fs.sign_in("ann")
   fs
 }
+
+// Returns a file system with 16 files and 32 data blocks, where nobody is signed in.
+pub fn empty_class() -> FileSystem { FileSystem.format(Device.new(40), 16) }
+
+// Takes a whole turn, to save one file.
+pub fn save_as(edit fs: FileSystem, learner: Str, name: Str, bytes: [u8]) {
+  fs.sign_in(learner)
+  fs.save(name, bytes)
+  fs.sign_out()
+}
+
+pub fn restarted(fs: FileSystem) -> FileSystem {
+  FileSystem.mount(Device.from_sealed(fs.device().sealed()))
+}
+
+pub fn room(blocks: Size, files: Size) -> Room { Room { blocks, files } }
+
+pub fn free_room(fs: FileSystem) -> Room { room(fs.free_blocks(), fs.free_files()) }
 
 // Returns `size` bytes that repeat the phrase.
 pub fn writing(phrase: Str, size: Size) -> List<u8> {

@@ -1,0 +1,7 @@
+// An amount of a device's space: some blocks, and some file numbers.
+
+pub data Room { blocks: Size = 0, files: Size = 0 }
+
+pub fn Room.plus(self, other: Room) -> Room {
+  Room { blocks: @blocks + other.blocks, files: @files + other.files }
+}

@@ -1,0 +1,36 @@
+import ../leftovers { RollEntry }
+import ./helpers { empty_class, free_room, restarted, room, save_as, writing }
+
+test "the roll adds up each learner's files" {
+  var fs = empty_class()
+  expect fs.roll().is_empty() and free_room(fs) == room(32, 16)
+
+  save_as(edit fs, "bo", "sums", "")
+  save_as(edit fs, "ann", "letter", "Dear Maya")
+  save_as(edit fs, "ann", "diary", writing("secret ", 2500))
+  expect free_room(fs) == room(28, 13)
+  expect fs.roll() == [
+    RollEntry { learner: "ann", used: room(4, 2) },
+    RollEntry { learner: "bo", used: room(0, 1) },
+  ]
+}
+
+test "the roll is in the order of the names' bytes" {
+  var fs = empty_class()
+  for learner in ["émile", "anna", "zed", "Zoë", "ann", "\0"] { save_as(edit fs, learner, "a", "") }
+  expect fs.roll().map(entry => entry.learner) == ["\0", "Zoë", "ann", "anna", "zed", "émile"]
+}
+
+test "a learner leaves the roll with their last file, even if it hasn't been scrubbed" {
+  var fs = empty_class()
+  fs.sign_in("ann")
+  fs.save("letter", "Dear Maya")
+  fs.remove("letter")
+  expect restarted(fs).roll().is_empty()
+}
+
+test "the roll can't be read during a turn" {
+  var fs = empty_class()
+  fs.sign_in("bo")
+  expect fs.roll() fails :already_signed_in
+}
