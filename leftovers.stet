@@ -33,6 +33,7 @@ pub type Problem =
   | already_exists
   | no_space
   | too_many_files
+  | not_on_roll
 
 Problem is Shown {
   fn text(self) -> Text {
@@ -46,6 +47,7 @@ Problem is Shown {
       :already_exists => "there's already a file with that name"
       :no_space => "the device doesn't have enough free blocks"
       :too_many_files => "the device has as many files as its max_files allows"
+      :not_on_roll => "there's no learner with that name on the roll"
     }
   }
 }
@@ -93,8 +95,9 @@ pub type FileSystem { volume: Volume, session: Session? = none }
   // A block that's given to a file holds nothing from before.
   claim every pub method { @volume.gave_clean_blocks(old @volume) }
 
-  // No call creates, changes or deletes a file of anyone but the learner who's signed in.
-  claim every pub method {
+  // No call creates, changes or deletes a file of anyone but the learner who's signed in,
+  // except that `erase` deletes those of the learner that it names.
+  claim every pub method except [erase] {
     every owner: Text {
       every name: Text {
         (old self).learner() == owner or @file_of(owner, name) == (old self).file_of(owner, name)
@@ -154,6 +157,17 @@ pub fn FileSystem.roll(self) -> List<RollEntry> fails Problem {
   var entries = catalog.usage(@volume.files).map((learner, used) => RollEntry { learner, used })
   entries.sort_by(entry => entry.learner[..])
   entries
+}
+
+// Removes all of a learner's files, and then scrubs every remnant. It's for between turns.
+pub fn FileSystem.erase(edit self, learner: Str) fails Problem {
+  if @session is not none { fail :already_signed_in }
+  if @volume.used_by(learner).files == 0 { fail :not_on_roll }
+
+  // There's just one flush, so that no block is written twice.
+  @volume.remove_all(learner)
+  @volume.flush()
+  @sign_out()
 }
 
 // Starts a learner's turn. It's up to the caller to check that they are who they say.

@@ -16,6 +16,8 @@ pub fn File.record(self) -> [u8; layout.record_size] {
 
 pub fn File.room(self) -> Room { Room { blocks: @blocks.size, files: 1 } }
 
+pub fn is_owned_by(entry: File?, owner: Str) -> Bool { entry is some(file) and file.owner == owner }
+
 // Returns how much room each learner's files take, for those who have any.
 pub fn usage(files: [File?]) -> Map<Text, Room> {
   var totals = Map<Text, Room>()

@@ -5,10 +5,12 @@ part volume_terms, volume_lemmas
 
 import ../device { Device, block_size }
 import ./catalog {
-  Catalog, File, accounts_for, are_bits_of, are_only_in, blocks_of, has_no_repeats, moves_blocks,
+  Catalog, File, accounts_for, are_bits_of, are_only_in, blocks_of, has_no_repeats, is_owned_by,
+  moves_blocks,
 }
 import ./layout { Layout, blocks_for }
 import ./number_set { NumberSet }
+import ./room { Room }
 import ./store { Store, nonzero_size }
 import ./table { Table, entry_in, is_blank }
 
@@ -129,6 +131,16 @@ pub fn Volume.open(take device: Device, take catalog: Catalog) -> Volume {
 
 pub fn Volume.file(self, number: Size) -> read File { existing(@files, number) }
 
+// Returns how much room a learner's files take.
+pub fn Volume.used_by(self, owner: Str) -> Room {
+  var used = Room {}
+  for entry in @files {
+    if entry is some(file) and file.owner == owner { used = used.plus(file.room()) }
+  }
+
+  used
+}
+
 // Returns up to `count` of a file's bytes, starting at `at`.
 pub fn Volume.read(self, number: Size, at: Size, count: Size) -> List<u8> {
   claim result == part_of(@contents(number), at, count)
@@ -215,6 +227,13 @@ pub fn Volume.remove(edit self, number: Size) {
   @files[number] = none
   @unused_numbers.add(number)
   proof change_file(old self, number, none, @store, @links)
+}
+
+// Deletes all of a learner's files.
+pub fn Volume.remove_all(edit self, owner: Str) {
+  for number in 0..@files.size {
+    if is_owned_by(@files[number], owner) { @remove(number) }
+  }
 }
 
 // Writes the table blocks that have changed.

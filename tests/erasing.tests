@@ -1,0 +1,53 @@
+import ../audit
+import ../device { Device }
+import ../leftovers { FileSystem, Problem, Remnants }
+import ./helpers { empty_class, restarted, save_as, writing }
+
+// Erases a learner, and checks that it leaves no remnant, with one write for each changed block.
+fn erase_and_check(edit fs: FileSystem, learner: Str) {
+  before = copy fs.device()
+  fs.erase(learner)
+  var changed = 0
+  for block in 0..before.block_count() {
+    if fs.device().read(block) != before.read(block) { changed += 1 }
+  }
+
+  expect fs.device().writes == before.writes + changed
+  expect not fs.device().bytes.contains(learner)
+  expect audit.sweep(fs.device()).is_empty() and fs.remnants() == Remnants {}
+}
+
+test "erasing a learner leaves the device as if they had never used it" {
+  // With this many files, each table of names or records takes several blocks.
+  var fs = FileSystem.format(Device.new(400), 100)
+  save_as(edit fs, "bo", "sums", "7 x 8 = 56")
+  without_ann = copy fs.device().bytes
+  for n in 0..99 {
+    save_as(edit fs, "ann", "diary {n}", writing("secret ", 50 * n))
+  }
+
+  erase_and_check(edit fs, "ann")
+  expect fs.device().bytes == without_ann
+}
+
+test "erasing scrubs what others left before a restart, unless it's refused" {
+  var fs = empty_class()
+  save_as(edit fs, "ann", "letter", "Dear Maya")
+  fs.sign_in("bo")
+  fs.save("sums", "7 x 8 = 56")
+  fs.remove("sums")
+  fs = restarted(fs)
+  expect fs.erase(each("bo", "Ann", "", "a".repeat(52))) fails :not_on_roll
+  expect fs.device().writes == 0 and fs.device().bytes.contains("sums")
+  erase_and_check(edit fs, "ann")
+  expect fs.device().bytes == empty_class().device().bytes
+}
+
+test "nobody can be erased during a turn" {
+  var fs = empty_class()
+  save_as(edit fs, "ann", "letter", "Dear Maya")
+  fs.sign_in(each("ann", "bo"))
+  expect fs.erase(each("ann", "nobody")) fails :already_signed_in
+}
+
+expect "{Problem.not_on_roll}" == "there's no learner with that name on the roll"
