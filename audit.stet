@@ -21,7 +21,7 @@ pub table Place  | title: Str {
   block_link     | "block link"
 }
 
-// Bytes that belong to no file. They're `device.bytes[start..end]`, which is inside one block.
+// Bytes that belong to no file or share. They're `device.bytes[start..end]`, inside one block.
 pub data Finding { place: Place, start: Size, end: Size }
 
 // What became of the marked text that was planted in one kind of place, and then deleted.
@@ -132,9 +132,10 @@ fn unused_tag(device: Device) -> Text {
   "{tag_prefix}{number}-"
 }
 
-// Returns every place on a device that has nonzero bytes which no file accounts for, in order.
+// Returns every place on a device that has nonzero bytes which no file or share accounts for, in
+// order.
 pub fn sweep(device: Device) -> List<Finding> fails MountError {
-  Catalog { layout: plan, files, used } = Catalog.read(device)
+  Catalog { layout: plan, files, used, shares } = Catalog.read(device)
   var findings = List<Finding>()
 
   for number in 0..entry_count(plan.slots, plan.records, layout.slot_size) {
@@ -143,9 +144,12 @@ pub fn sweep(device: Device) -> List<Finding> fails MountError {
     look_at(device, :directory_slot, at + held, at + layout.slot_size, edit findings)
   }
 
+  var held_by_shares = Map<Size, Int>()
+  for owner, share in shares.by_learner { held_by_shares[share.number] = layout.record_used(owner) }
+
   for number in 0..entry_count(plan.records, plan.links, layout.record_size) {
     at = plan.records * block_size + number * layout.record_size
-    var held = 0
+    var held = held_by_shares.get(number) else 0
     if files.get(number) is some(some(file)) {
       held = layout.record_used(file.owner)
       if file.blocks.is_empty() {

@@ -34,6 +34,8 @@ pub type Problem =
   | no_space
   | too_many_files
   | not_on_roll
+  | share_too_small
+  | no_room_for_share
 
 Problem is Shown {
   fn text(self) -> Text {
@@ -48,6 +50,8 @@ Problem is Shown {
       :no_space => "the device doesn't have enough free blocks"
       :too_many_files => "the device has as many files as its max_files allows"
       :not_on_roll => "there's no learner with that name on the roll"
+      :share_too_small => "that share is less than the learner already uses"
+      :no_room_for_share => "the device doesn't have enough room for that share"
     }
   }
 }
@@ -63,7 +67,7 @@ pub data Remnants {
 }
 
 // A learner's line on the roll.
-pub data RollEntry { learner: Text, used: Room }
+pub data RollEntry { learner: Text, share: Room? = none, used: Room }
 
 type Session {
   learner: Text,
@@ -150,22 +154,43 @@ pub fn FileSystem.remnants(self) -> Remnants {
 // How many of the device's writes were made only to wipe remnants.
 pub fn FileSystem.scrub_writes(self) -> Size { @volume.store.scrub_writes }
 
-// Lists everyone who has a file, in the order of their names' bytes. It's for between turns.
+// Lists everyone who has a share or a file, in the order of their names' bytes. It's for between
+// turns.
 pub fn FileSystem.roll(self) -> List<RollEntry> fails Problem {
   if @session is not none { fail :already_signed_in }
 
-  var entries = catalog.usage(@volume.files).map((learner, used) => RollEntry { learner, used })
+  var usage = catalog.usage(@volume.files)
+  for learner, _ in @volume.shares.by_learner { _ = usage.get_or_insert(learner, Room {}) }
+  var entries = usage.map((learner, used) => {
+    RollEntry { learner, share: @volume.shares.get(learner)?.size, used }
+  })
+
   entries.sort_by(entry => entry.learner[..])
   entries
 }
 
-// Removes all of a learner's files, and then scrubs every remnant. It's for between turns.
+// Gives a learner a share, in place of any that they had. It's for between turns.
+pub fn FileSystem.give_share(edit self, learner: Str, blocks: Size, files: Size) fails Problem {
+  if @session is not none { fail :already_signed_in }
+  check_learner(learner)
+  size = Room { blocks, files }
+  if not @volume.used_by(learner).fits_in(size) { fail :share_too_small }
+  if @volume.shares.get(learner) is none and @free_files() == 0 { fail :no_room_for_share }
+
+  @volume.give_share(learner, size)
+  @volume.flush()
+}
+
+// Removes a learner's files and their share, and then scrubs every remnant. It's for between turns.
 pub fn FileSystem.erase(edit self, learner: Str) fails Problem {
   if @session is not none { fail :already_signed_in }
-  if @volume.used_by(learner).files == 0 { fail :not_on_roll }
+  if @volume.shares.get(learner) is none and @volume.used_by(learner).files == 0 {
+    fail :not_on_roll
+  }
 
   // There's just one flush, so that no block is written twice.
   @volume.remove_all(learner)
+  @volume.end_share(learner)
   @volume.flush()
   @sign_out()
 }
@@ -176,7 +201,7 @@ pub fn FileSystem.sign_in(edit self, learner: Str) fails Problem {
   claim if succeeds { @learner() == learner and @keeps_files(old self) }
 
   if @session is not none { fail :already_signed_in }
-  if not 1 <= learner.size <= max_learner_size { fail :bad_learner }
+  check_learner(learner)
 
   var numbers = Map<Text, Size>()
   for number, entry in @volume.files {
@@ -398,6 +423,10 @@ fn FileSystem.note_progress(edit self, name: Str, end: Int) {
   if edit @session is some(session) and session.plans.get(name) is some(size) and end >= size {
     _ = session.plans.swap_remove(name)
   }
+}
+
+fn check_learner(learner: Str) fails Problem {
+  if not 1 <= learner.size <= max_learner_size { fail :bad_learner }
 }
 
 fn check_name(name: Str) fails Problem {

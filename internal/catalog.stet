@@ -1,8 +1,9 @@
-// Reads which files exist from a raw device, trusting none of its bytes.
+// Reads which files and shares exist from a raw device, trusting none of its bytes.
 
 import ../device { Device, block_size }
 import ./layout { Layout, Record, blocks_for }
 import ./room { Room }
+import ./shares { Share, Shares }
 import ./store { Offset, nonzero_size }
 
 pub data File { owner: Text, name: Text, size: Size = 0, blocks: List<u32> = [] }
@@ -35,6 +36,7 @@ pub data Catalog {
   files: List<File?>,
   // How many bytes at the start of each block are a file's contents.
   used: List<Offset>,
+  shares: Shares = Shares.new(),
 }
 
 pub type MountError = not_formatted | damaged
@@ -88,8 +90,15 @@ pub fn Catalog.read(device: Device) -> Catalog fails MountError {
 
     if ((in_use[number / 8] >> (number % 8)) & 1) == 0 { continue }
     if number >= plan.max_files { fail :damaged }
+    record = read_record(device, plan, number) else fail :damaged
+    if record.share() is some(size) {
+      if catalog.shares.get(record.owner) is not none { fail :damaged }
+      catalog.shares.put(record.owner, Share { number, size })
+      continue
+    }
+
     spec before = catalog
-    file = read_file(device, plan, number, edit catalog.used) else fail :damaged
+    file = read_file(device, plan, number, record, edit catalog.used) else fail :damaged
     proof change_one_file(before.files, before.used, number, file, catalog.used, plan.data)
     if not names.add((file.owner, file.name)) { fail :damaged }
     catalog.files[number] = file
@@ -98,17 +107,25 @@ pub fn Catalog.read(device: Device) -> Catalog fails MountError {
   catalog
 }
 
-// Reads a file's entries, and notes its blocks in `used`. Returns none if they make no sense.
-fn read_file(device: Device, plan: Layout, number: Size, edit used: [Offset]) -> File? {
+fn read_record(device: Device, plan: Layout, number: Size) -> Record? {
+  layout.decode_record(device.bytes[plan.records * block_size..].chunk(number, layout.record_size))
+}
+
+// Reads the rest of a file, and notes its blocks in `used`. Returns none if it makes no sense.
+fn read_file(
+  device: Device,
+  plan: Layout,
+  number: Size,
+  record: Record,
+  edit used: [Offset],
+) -> File? {
   claim if result is some(file) {
     file.fills(used, plan.data) and moves_blocks([], old used, file.blocks, used)
   }
 
   slots = device.bytes[plan.slots * block_size..]
-  records = device.bytes[plan.records * block_size..]
   links = device.bytes[plan.links * block_size..]
   name = try layout.decode_slot(slots.chunk(number, layout.slot_size))
-  record = try layout.decode_record(records.chunk(number, layout.record_size))
   size = try Size.of(record.size)
 
   // The size says where the chain ends. Any link after that is a remnant.

@@ -1,14 +1,18 @@
 // The format of a device. Its parts each start on a block, and numbers are little-endian.
 //
 //     header    the magic text, the device's block count (4 bytes) and its most files (4 bytes)
-//     in_use    a bit for each file number, which is set while that file exists
+//     in_use    a bit for each file number, which is set while a file or a share has it
 //     slots     the directory: for each file number, the size of its name (1 byte) and the name
 //     records   for each file number, its size (8 bytes), its first block (4 bytes), the size of
 //               its owner's name (1 byte) and that name
 //     links     for each block, the block that comes after it in its file (4 bytes)
 //     data      the files' contents
+//
+// A share has a record and no slot. In place of a size, the record has the share's blocks (4 bytes)
+// and `share_mark` (4 bytes). In place of a first block, it has the share's files.
 
 import ../device { Device, block_size }
+import ./room { Room }
 
 pub const magic = "LEFTOVR1"
 pub const slot_size = 256
@@ -18,6 +22,9 @@ pub const link_size = 4
 // Where a record's fields start.
 pub const first_block_offset = 8
 pub const owner_offset = 12
+
+// No file is large enough to have this in its size, and no name has these bytes.
+const share_mark: u64 = 0xfefe_fefe
 
 pub const max_name_size = slot_size - 1
 pub const max_learner_size = record_size - owner_offset - 1
@@ -96,6 +103,17 @@ pub fn decode_record(bytes: [u8]) -> Record? {
 
   owner = try load_name(bytes[owner_offset..])
   Record { size: bytes.load_le64(0), first_block: bytes.load_le32(first_block_offset), owner }
+}
+
+pub fn encode_share(owner: Str, size: Room) -> [u8; record_size] {
+  marked = (share_mark << 32) + u32(size.blocks)
+  encode_record(Record { size: marked, first_block: u32(size.files), owner })
+}
+
+// Returns the size of the share that has this record, or none if it's a file's.
+pub fn Record.share(self) -> Room? {
+  if @size >> 32 != share_mark { return none }
+  Room { blocks: u32.wrap(@size), files: @first_block }
 }
 
 // Returns how many bytes at the start of a record are in use, if it has this owner.

@@ -20,3 +20,13 @@ test "slots and records have the bytes that the format gives" {
   record = encode_record(Record { size: 0x0201, first_block: 9, owner: "al" })
   expect record.trim_end_chars("\0") == [1, 2, 0, 0, 0, 0, 0, 0, 9, 0, 0, 0, 2, 'a', 'l']
 }
+
+test "a share's record has the bytes that the format gives" {
+  record = encode_share("al", Room { blocks: 0x0201, files: 9 })
+  expect record.trim_end_chars("\0") == [1, 2, 0, 0, 254, 254, 254, 254, 9, 0, 0, 0, 2, 'a', 'l']
+}
+
+test "a share of any size reads back" (blocks: u32, files: u32) {
+  size = Room { blocks, files }
+  expect decode_record(encode_share("al", size)) is some(record) and record.share() == size
+}

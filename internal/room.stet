@@ -5,3 +5,5 @@ pub data Room { blocks: Size = 0, files: Size = 0 }
 pub fn Room.plus(self, other: Room) -> Room {
   Room { blocks: @blocks + other.blocks, files: @files + other.files }
 }
+
+pub fn Room.fits_in(self, other: Room) -> Bool { @blocks <= other.blocks and @files <= other.files }

@@ -1,5 +1,5 @@
-// Every learner's files, by number. Callers check names, owners and space first, and flush once
-// they've made a change.
+// Every learner's files, by number, and their shares. Callers check names, owners and space first,
+// and flush once they've made a change.
 
 part volume_terms, volume_lemmas
 
@@ -11,6 +11,7 @@ import ./catalog {
 import ./layout { Layout, blocks_for }
 import ./number_set { NumberSet }
 import ./room { Room }
+import ./shares { Share, Shares }
 import ./store { Store, nonzero_size }
 import ./table { Table, entry_in, is_blank }
 
@@ -35,6 +36,7 @@ pub type Volume {
   pub readonly records: Table,
   pub readonly links: Table,
   pub readonly files: List<File?>,
+  pub readonly shares: Shares,
   pub readonly unused_numbers: NumberSet,
 }
   claim @layout.is_in_order() and @layout.block_count == @store.sizes().size
@@ -87,7 +89,7 @@ pub fn Volume.open(take device: Device, take catalog: Catalog) -> Volume {
   claim result.is_flushed() and identical(result.files, catalog.files)
   claim identical(result.store.device, device) and result.layout == catalog.layout
 
-  Catalog { layout: plan, files, used } = take catalog
+  Catalog { layout: plan, files, used, shares } = take catalog
   var in_use = Table.new(plan.in_use, plan.slots, 1)
   var slots = Table.new(plan.slots, plan.records, layout.slot_size)
   var records = Table.new(plan.records, plan.links, layout.record_size)
@@ -119,6 +121,12 @@ pub fn Volume.open(take device: Device, take catalog: Catalog) -> Volume {
     }
   }
 
+  for owner, share in shares.by_learner {
+    unused_numbers.remove(share.number)
+    records.set(share.number, layout.encode_share(owner, share.size))
+    mark_in_use(edit in_use, share.number, true)
+  }
+
   proof layout.same_bits(in_use.image, device.blocks(plan.in_use, plan.slots))
   in_use.find_remnants(device)
   slots.find_remnants(device)
@@ -126,7 +134,7 @@ pub fn Volume.open(take device: Device, take catalog: Catalog) -> Volume {
   links.find_remnants(device)
   store = Store.new(device, plan.data, used)
   prove store.sizes() == used
-  Volume { layout: plan, store, in_use, slots, records, links, files, unused_numbers }
+  Volume { layout: plan, store, in_use, slots, records, links, files, shares, unused_numbers }
 }
 
 pub fn Volume.file(self, number: Size) -> read File { existing(@files, number) }
@@ -227,6 +235,25 @@ pub fn Volume.remove(edit self, number: Size) {
   @files[number] = none
   @unused_numbers.add(number)
   proof change_file(old self, number, none, @store, @links)
+}
+
+// Gives a learner a share. It replaces any that they had, and keeps that one's number.
+pub fn Volume.give_share(edit self, owner: Str, size: Room) {
+  found = @shares.get(owner)?.number else @unused_numbers.lowest()
+  number = found else panic("the caller checks that a number is unused")
+  @unused_numbers.remove(number)
+  @records.set(number, layout.encode_share(owner, size))
+  mark_in_use(edit @in_use, number, true)
+  @shares.put(owner, Share { number, size })
+}
+
+// Ends a learner's share, if they have one, which leaves its record as a remnant.
+pub fn Volume.end_share(edit self, owner: Str) {
+  share = @shares.get(owner) else return
+  @records.abandon(share.number)
+  mark_in_use(edit @in_use, share.number, false)
+  @unused_numbers.add(share.number)
+  @shares.remove(owner)
 }
 
 // Deletes all of a learner's files.

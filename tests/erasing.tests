@@ -1,7 +1,7 @@
 import ../audit
 import ../device { Device }
-import ../leftovers { FileSystem, Problem, Remnants }
-import ./helpers { empty_class, restarted, save_as, writing }
+import ../leftovers { FileSystem, Problem, Remnants, RollEntry }
+import ./helpers { empty_class, restarted, room, save_as, the_class, writing }
 
 // Erases a learner, and checks that it leaves no remnant, with one write for each changed block.
 fn erase_and_check(edit fs: FileSystem, learner: Str) {
@@ -28,6 +28,36 @@ test "erasing a learner leaves the device as if they had never used it" {
 
   erase_and_check(edit fs, "ann")
   expect fs.device().bytes == without_ann
+}
+
+test "erasing takes a learner's share too, and leaves the others' as they were" {
+  var fs = the_class()
+  save_as(edit fs, "ann", "letter", "Dear Maya")
+  save_as(edit fs, "ann", "diary", writing("secret ", 2500))
+  save_as(edit fs, "bo", "sums", "7 x 8 = 56")
+  erase_and_check(edit fs, "ann")
+  for text in ["letter", "diary", "Maya", "secret"] { expect not fs.device().bytes.contains(text) }
+  expect fs.roll() == [RollEntry { learner: "bo", share: room(10, 3), used: room(1, 1) }]
+  fs.sign_in("bo")
+  expect fs.read("sums") == "7 x 8 = 56".bytes
+  fs.sign_out()
+
+  expect fs.erase("ann") fails :not_on_roll
+  erase_and_check(edit fs, "bo")
+  expect fs.device().sealed() == empty_class().device().sealed()
+}
+
+test "an erased learner starts again with nothing, even if their last turn was cut short" {
+  var fs = the_class()
+  fs.sign_in("ann")
+  fs.save("letter", "Dear Maya")
+  fs.remove("letter")
+  fs = restarted(fs)
+  erase_and_check(edit fs, "ann")
+  expect audit.run(edit fs).passed()
+  expect fs.roll().map(entry => entry.learner) == ["bo"]
+  fs.sign_in("ann")
+  expect fs.list().is_empty()
 }
 
 test "erasing scrubs what others left before a restart, unless it's refused" {

@@ -11,6 +11,14 @@ pub fn classroom() -> FileSystem {
 // Returns a file system with 16 files and 32 data blocks, where nobody is signed in.
 pub fn empty_class() -> FileSystem { FileSystem.format(Device.new(40), 16) }
 
+// The same, once Bo and Ann have shares. That leaves a common room of 8 blocks and 6 files.
+pub fn the_class() -> FileSystem {
+  var fs = empty_class()
+  fs.give_share("bo", blocks: 10, files: 3)
+  fs.give_share("ann", blocks: 12, files: 4)
+  fs
+}
+
 // Takes a whole turn, to save one file.
 pub fn save_as(edit fs: FileSystem, learner: Str, name: Str, bytes: [u8]) {
   fs.sign_in(learner)
