@@ -9,11 +9,15 @@ import ./device { Device, block_size }
 import ./internal/catalog { Catalog, has_unique_names, number_of }
 import ./internal/layout { Layout, blocks_for }
 import ./internal/room
+import ./internal/shares { Share }
 import ./internal/volume { PlannedWrite, Volume, overwritten, part_of, resized }
 
 // The longest names that the device's format has room for, in bytes.
 pub const max_name_size = layout.max_name_size
 pub const max_learner_size = layout.max_learner_size
+
+// While anyone has a share, this is kept for the audit.
+internal const audit_room = Room { blocks: 2, files: 1 }
 
 // Sign-out scrubs this many blocks at a time, until there are none left.
 const sign_out_batch = 4096
@@ -36,6 +40,8 @@ pub type Problem =
   | not_on_roll
   | share_too_small
   | no_room_for_share
+  | no_space_in_share
+  | too_many_files_in_share
 
 Problem is Shown {
   fn text(self) -> Text {
@@ -52,6 +58,8 @@ Problem is Shown {
       :not_on_roll => "there's no learner with that name on the roll"
       :share_too_small => "that share is less than the learner already uses"
       :no_room_for_share => "the device doesn't have enough room for that share"
+      :no_space_in_share => "your share doesn't have enough free blocks"
+      :too_many_files_in_share => "your share has no room for another file"
     }
   }
 }
@@ -131,15 +139,19 @@ pub fn FileSystem.mount(take device: Device) -> FileSystem fails MountError {
   }
 
   found = Catalog.read(device)
-  FileSystem { volume: Volume.open(device, found) }
+  opened = Volume.open(device, found)
+  if not set_aside(opened).fits_in(opened.free_room()) { fail :damaged }
+  FileSystem { volume: opened }
 }
 
 // The raw device, with every learner's files on it. Don't show it to a learner.
 pub fn FileSystem.device(self) -> read Device { @volume.store.device }
 
-pub fn FileSystem.free_blocks(self) -> Int { @volume.store.free_blocks() }
+// How many more blocks the learner can take. Between turns, it's those in the common room.
+pub fn FileSystem.free_blocks(self) -> Int { @room_left().blocks }
 
-pub fn FileSystem.free_files(self) -> Int { @volume.unused_numbers.size }
+// How many more files the learner can make. Between turns, it's those in the common room.
+pub fn FileSystem.free_files(self) -> Int { @room_left().files }
 
 pub fn FileSystem.remnants(self) -> Remnants {
   Remnants {
@@ -174,8 +186,9 @@ pub fn FileSystem.give_share(edit self, learner: Str, blocks: Size, files: Size)
   if @session is not none { fail :already_signed_in }
   check_learner(learner)
   size = Room { blocks, files }
-  if not @volume.used_by(learner).fits_in(size) { fail :share_too_small }
-  if @volume.shares.get(learner) is none and @free_files() == 0 { fail :no_room_for_share }
+  used = @volume.used_by(learner)
+  if not used.fits_in(size) { fail :share_too_small }
+  if not can_hold(@volume, learner, size.minus(used)) { fail :no_room_for_share }
 
   @volume.give_share(learner, size)
   @volume.flush()
@@ -256,9 +269,11 @@ pub fn FileSystem.idle(edit self, max_writes: Size) -> ignorable Int {
 pub fn FileSystem.plan_write(edit self, name: Str, size: Size) fails Problem {
   claim identical(@volume, old @volume) and @learner() == (old self).learner()
 
-  edit session = @session else fail :not_signed_in
+  existing = @look_up(name)
   check_name(name)
-  check_space(@volume, session.numbers.get(name), size)
+  @check_space(existing, size)
+
+  edit session = @session else fail :not_signed_in
   if size == 0 { _ = session.plans.swap_remove(name) } else { session.plans[name] = size }
 }
 
@@ -303,12 +318,12 @@ pub fn FileSystem.save(edit self, name: Str, bytes: [u8]) fails Problem {
       and (before.file(name) is not none or before.volume.files.any(entry => entry is none)))
   claim if succeeds { @file(name) == bytes and @only_changed(before, [name]) }
 
-  edit session = @session else fail :not_signed_in
+  existing = @look_up(name)
   check_name(name)
-  existing = session.numbers.get(name)
-  if existing is none and @volume.unused_numbers.size == 0 { fail :too_many_files }
-  check_space(@volume, existing, bytes.size)
+  if existing is none { @check_free_file() }
+  @check_space(existing, bytes.size)
 
+  edit session = @session else fail :not_signed_in
   number = existing else @volume.create(session.learner, name)
   session.numbers[name] = number
   _ = session.plans.swap_remove(name)
@@ -334,7 +349,7 @@ pub fn FileSystem.write(edit self, name: Str, at: Size, bytes: [u8]) fails Probl
 
   number = @find(name)
   if bytes.is_empty() { return }
-  check_space(@volume, number, at + bytes.size)
+  @check_space(number, at + bytes.size)
   @volume.write(number, at, bytes)
   @volume.flush()
   @note_progress(name, at + bytes.size)
@@ -360,7 +375,7 @@ pub fn FileSystem.resize(edit self, name: Str, size: Size) fails Problem {
   claim @only_changed(before, [name])
 
   number = @find(name)
-  check_space(@volume, number, size)
+  @check_space(number, size)
   if size < @volume.file(number).size {
     @volume.truncate(number, size)
     @volume.flush()
@@ -409,14 +424,17 @@ pub fn FileSystem.remove(edit self, name: Str) fails Problem {
 // Fails unless a new learner could sign in now, and save a file of this size.
 internal fn FileSystem.check_new_turn(self, size: Size) fails Problem {
   if @session is not none { fail :already_signed_in }
-  if @volume.unused_numbers.size == 0 { fail :too_many_files }
-  check_space(@volume, none, size)
+  @check_free_file()
+  @check_space(none, size)
 }
 
-fn FileSystem.find(self, name: Str) -> Size fails Problem {
+// Returns the number of the learner's file with this name, if they have one.
+fn FileSystem.look_up(self, name: Str) -> Size? fails Problem {
   session = @session else fail :not_signed_in
-  session.numbers.get(name) else fail :not_found
+  session.numbers.get(name)
 }
+
+fn FileSystem.find(self, name: Str) -> Size fails Problem { @look_up(name) else fail :not_found }
 
 // Ends a file's plan if a write has gone as far as was planned.
 fn FileSystem.note_progress(edit self, name: Str, end: Int) {
@@ -434,9 +452,41 @@ fn check_name(name: Str) fails Problem {
 }
 
 // Fails unless there are enough blocks to grow a file, or a new one, to this size.
-fn check_space(volume: Volume, number: Size?, size: Int) fails Problem {
-  held = if number is some(existing) { volume.file(existing).blocks.size } else { 0 }
-  if blocks_for(size) - held > volume.store.free_blocks() { fail :no_space }
+fn FileSystem.check_space(self, number: Size?, size: Int) fails Problem {
+  held = if number is some(existing) { @volume.file(existing).blocks.size } else { 0 }
+  if blocks_for(size) - held <= @free_blocks() { return }
+  if @share() is none { fail :no_space } else { fail :no_space_in_share }
+}
+
+fn FileSystem.check_free_file(self) fails Problem {
+  if @free_files() > 0 { return }
+  if @share() is none { fail :too_many_files } else { fail :too_many_files_in_share }
+}
+
+// Returns the share of the learner who's signed in, if they have one.
+fn FileSystem.share(self) -> Share? {
+  session = try @session
+  @volume.shares.get(session.learner)
+}
+
+// Returns what's left of the learner's share, or else the common room.
+fn FileSystem.room_left(self) -> Room {
+  @share()?.left else @volume.free_room().minus(set_aside(@volume))
+}
+
+// Returns the free room that isn't common, since it's held for the shares and the audit.
+fn set_aside(volume: Volume) -> Room {
+  if volume.shares.is_empty() { Room {} } else { volume.shares.left.plus(audit_room) }
+}
+
+// Whether this much free room could be held for a learner, in place of what's held for them now.
+fn can_hold(volume: Volume, learner: Str, wanted: Room) -> Bool {
+  had = volume.shares.get(learner)
+  for_others = volume.shares.left.minus(had?.left else Room {})
+  spare = volume.free_room().minus(for_others)
+  new_numbers = if had is none { 1 } else { 0 }
+  wanted.blocks + audit_room.blocks <= spare.blocks
+    and wanted.files + new_numbers + audit_room.files <= spare.files
 }
 
 // The claims above are written in these terms.

@@ -93,7 +93,7 @@ pub fn Catalog.read(device: Device) -> Catalog fails MountError {
     record = read_record(device, plan, number) else fail :damaged
     if record.share() is some(size) {
       if catalog.shares.get(record.owner) is not none { fail :damaged }
-      catalog.shares.put(record.owner, Share { number, size })
+      catalog.shares.put(record.owner, Share { number, size, left: size })
       continue
     }
 
@@ -104,7 +104,18 @@ pub fn Catalog.read(device: Device) -> Catalog fails MountError {
     catalog.files[number] = file
   }
 
+  charge_files(edit catalog.shares, catalog.files)
   catalog
+}
+
+// Counts each file toward its owner's share, and fails if it doesn't fit.
+fn charge_files(edit shares: Shares, files: [File?]) fails MountError {
+  for entry in files {
+    file = entry else continue
+    share = shares.get(file.owner) else continue
+    if not file.room().fits_in(share.left) { fail :damaged }
+    shares.charge(file.owner, blocks: file.blocks.size, files: 1)
+  }
 }
 
 fn read_record(device: Device, plan: Layout, number: Size) -> Record? {

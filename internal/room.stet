@@ -6,4 +6,8 @@ pub fn Room.plus(self, other: Room) -> Room {
   Room { blocks: @blocks + other.blocks, files: @files + other.files }
 }
 
+pub fn Room.minus(self, other: Room) -> Room {
+  Room { blocks: @blocks - other.blocks, files: @files - other.files }
+}
+
 pub fn Room.fits_in(self, other: Room) -> Bool { @blocks <= other.blocks and @files <= other.files }

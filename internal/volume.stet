@@ -139,6 +139,11 @@ pub fn Volume.open(take device: Device, take catalog: Catalog) -> Volume {
 
 pub fn Volume.file(self, number: Size) -> read File { existing(@files, number) }
 
+// Returns all the free blocks and file numbers, even those that are held for a share.
+pub fn Volume.free_room(self) -> Room {
+  Room { blocks: @store.free_blocks(), files: @unused_numbers.size }
+}
+
 // Returns how much room a learner's files take.
 pub fn Volume.used_by(self, owner: Str) -> Room {
   var used = Room {}
@@ -183,6 +188,7 @@ pub fn Volume.create(edit self, owner: Str, name: Str) -> Size {
   mark_in_use(edit @in_use, number, true)
   proof change_file(old self, number, file, @store, @links)
   @files[number] = file
+  @shares.charge(owner, blocks: 0, files: 1)
   number
 }
 
@@ -196,7 +202,9 @@ pub fn Volume.write(edit self, number: Size, at: Size, bytes: [u8]) {
 
   edit file = existing(edit @files, number)
   if bytes.is_empty() and at <= file.size { return }
+  held = file.blocks.size
   write_blocks(edit file, edit @store, edit @links, at, bytes)
+  @shares.charge(file.owner, blocks: file.blocks.size - held, files: 0)
   @records.set(number, file.record())
   proof change_file(old self, number, file, @store, @links)
 }
@@ -208,7 +216,9 @@ pub fn Volume.truncate(edit self, number: Size, size: Size) {
 
   edit file = existing(edit @files, number)
   if size >= file.size { return }
+  held = file.blocks.size
   cut_blocks(edit file, edit @store, edit @links, size)
+  @shares.charge(file.owner, blocks: file.blocks.size - held, files: 0)
   @records.set(number, file.record())
   proof change_file(old self, number, file, @store, @links)
 }
@@ -228,7 +238,9 @@ pub fn Volume.rename(edit self, number: Size, name: Str) {
 pub fn Volume.remove(edit self, number: Size) {
   claim @files.get(number) is some(none) and @only_changed(old self, number)
 
-  cut_blocks(edit existing(edit @files, number), edit @store, edit @links, 0)
+  edit file = existing(edit @files, number)
+  @shares.charge(file.owner, blocks: -file.blocks.size, files: -1)
+  cut_blocks(edit file, edit @store, edit @links, 0)
   @slots.abandon(number)
   @records.abandon(number)
   mark_in_use(edit @in_use, number, false)
@@ -239,12 +251,13 @@ pub fn Volume.remove(edit self, number: Size) {
 
 // Gives a learner a share. It replaces any that they had, and keeps that one's number.
 pub fn Volume.give_share(edit self, owner: Str, size: Room) {
+  left = size.minus(@used_by(owner))
   found = @shares.get(owner)?.number else @unused_numbers.lowest()
   number = found else panic("the caller checks that a number is unused")
   @unused_numbers.remove(number)
   @records.set(number, layout.encode_share(owner, size))
   mark_in_use(edit @in_use, number, true)
-  @shares.put(owner, Share { number, size })
+  @shares.put(owner, Share { number, size, left })
 }
 
 // Ends a learner's share, if they have one, which leaves its record as a remnant.

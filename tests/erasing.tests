@@ -1,7 +1,7 @@
 import ../audit
 import ../device { Device }
 import ../leftovers { FileSystem, Problem, Remnants, RollEntry }
-import ./helpers { empty_class, restarted, room, save_as, the_class, writing }
+import ./helpers { empty_class, free_room, restarted, room, save_as, the_class, writing }
 
 // Erases a learner, and checks that it leaves no remnant, with one write for each changed block.
 fn erase_and_check(edit fs: FileSystem, learner: Str) {
@@ -38,6 +38,7 @@ test "erasing takes a learner's share too, and leaves the others' as they were" 
   erase_and_check(edit fs, "ann")
   for text in ["letter", "diary", "Maya", "secret"] { expect not fs.device().bytes.contains(text) }
   expect fs.roll() == [RollEntry { learner: "bo", share: room(10, 3), used: room(1, 1) }]
+  expect free_room(fs) == room(20, 11)
   fs.sign_in("bo")
   expect fs.read("sums") == "7 x 8 = 56".bytes
   fs.sign_out()
@@ -57,7 +58,7 @@ test "an erased learner starts again with nothing, even if their last turn was c
   expect audit.run(edit fs).passed()
   expect fs.roll().map(entry => entry.learner) == ["bo"]
   fs.sign_in("ann")
-  expect fs.list().is_empty()
+  expect fs.list().is_empty() and free_room(fs) == room(20, 11)
 }
 
 test "erasing scrubs what others left before a restart, unless it's refused" {
