@@ -6,12 +6,12 @@ import ./device { Device, block_size }
 import ./internal/catalog { Catalog }
 import ./internal/layout
 import ./internal/store { nonzero_size }
-import ./leftovers { FileSystem, MountError, Problem }
+import ./leftovers { FileSystem, MountError, Problem, audit_room }
 
 const tag_prefix = "AUDIT#"
 
 // The largest file that a trial plants. It takes two blocks to leave a link behind.
-const most_blocks = 2
+const most_blocks = audit_room.blocks
 
 pub table Place  | title: Str {
   freed_block    | "freed block"
@@ -69,8 +69,9 @@ Report is Shown {
 
 // Takes a turn as a new learner for each kind of place that can hold text. It plants marked text
 // there, deletes it, signs out and searches the raw device. Nobody can be signed in, and there has
-// to be room for one more file of two blocks. The learners' files are left as they were. Any
-// remnants that were already there fail the audit, and are scrubbed.
+// to be room for one more file of two blocks, as there always is while anyone has a share. The
+// learners' files and shares are left as they were. Any remnants that were already there fail the
+// audit, and are scrubbed.
 pub fn run(edit fs: FileSystem) -> Report fails Problem | MountError {
   // An audit that's refused changes nothing.
   claim if fails Problem(_) { identical(fs, old fs) }
@@ -79,10 +80,19 @@ pub fn run(edit fs: FileSystem) -> Report fails Problem | MountError {
   claim if succeeds and result.passed() { sweep((old fs).device()).is_empty() }
   claim if succeeds { result.remnants_before == sweep((old fs).device()) }
 
-  fs.check_new_turn(most_blocks * block_size)
-  run_with(edit fs, (edit audited) => { audited.sign_out() }) catch Problem(_) {
-    panic("there was room for the audit, and each trial gives its room back")
+  fs.begin_audit()
+  report = run_with(edit fs, (edit audited) => { audited.sign_out() }) catch failure {
+    match failure {
+      Problem(_) => panic("there was room for the audit, and each trial gives its room back")
+      MountError(damage) => {
+        fs.end_audit()
+        fail damage
+      }
+    }
   }
+
+  fs.end_audit()
+  report
 }
 
 // The tests pass a faulty `sign_out`, to show that the audit can fail.

@@ -1,4 +1,4 @@
-import ./tests/helpers { classroom, writing }
+import ./tests/helpers { classroom, empty_class, free_room, room, writing }
 
 test "a sweep shows each remnant where it lies" {
   var fs = classroom()
@@ -204,4 +204,16 @@ test "an old remnant that looks like the audit's marks doesn't count against a t
   report = run(edit fs)
   expect not report.passed() and report.trials.all(trial => trial.passed())
   expect report.trials.map(trial => trial.before_sign_out) == [227, 113, 1, 1]
+}
+
+test "a learner who has one of the audit's names can't use its room, or lose their own" {
+  var fs = empty_class()
+  learner = each("AUDIT#0-auditor", "AUDIT#0-3")
+  fs.give_share(each(learner, "bo"), 0, 0)
+  fs.give_share("ann", 30, 13)
+  before = copy fs
+  expect run(edit fs).passed()
+  expect fs.roll() == before.roll() and fs.device().bytes == before.device().bytes
+  fs.sign_in(learner)
+  expect free_room(fs) == room(0, 0)
 }

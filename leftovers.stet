@@ -9,7 +9,7 @@ import ./device { Device, block_size }
 import ./internal/catalog { Catalog, has_unique_names, number_of }
 import ./internal/layout { Layout, blocks_for }
 import ./internal/room
-import ./internal/shares { Share }
+import ./internal/shares { Share, Shares }
 import ./internal/volume { PlannedWrite, Volume, overwritten, part_of, resized }
 
 // The longest names that the device's format has room for, in bytes.
@@ -85,7 +85,12 @@ type Session {
   plans: Map<Text, Size> = Map(),
 }
 
-pub type FileSystem { volume: Volume, session: Session? = none }
+pub type FileSystem {
+  volume: Volume,
+  session: Session? = none,
+  // While the audit takes its turns, the room that's kept for it is part of the common room.
+  is_auditing: Bool = false,
+}
   // No call leaves a table's changes waiting for a flush.
   claim @volume.is_flushed()
 
@@ -140,7 +145,7 @@ pub fn FileSystem.mount(take device: Device) -> FileSystem fails MountError {
 
   found = Catalog.read(device)
   opened = Volume.open(device, found)
-  if not set_aside(opened).fits_in(opened.free_room()) { fail :damaged }
+  if not set_aside(opened.shares, is_auditing: false).fits_in(opened.free_room()) { fail :damaged }
   FileSystem { volume: opened }
 }
 
@@ -421,11 +426,21 @@ pub fn FileSystem.remove(edit self, name: Str) fails Problem {
   @volume.flush()
 }
 
-// Fails unless a new learner could sign in now, and save a file of this size.
-internal fn FileSystem.check_new_turn(self, size: Size) fails Problem {
+// Lets the turns that follow use the audit's room, and fails if there isn't that much.
+internal fn FileSystem.begin_audit(edit self) fails Problem {
   if @session is not none { fail :already_signed_in }
-  @check_free_file()
-  @check_space(none, size)
+  spare = @volume.free_room().minus(@volume.shares.left)
+  if spare.files < audit_room.files { fail :too_many_files }
+  if spare.blocks < audit_room.blocks { fail :no_space }
+  @is_auditing = true
+}
+
+internal fn FileSystem.end_audit(edit self) {
+  if not set_aside(@volume.shares, is_auditing: false).fits_in(@volume.free_room()) {
+    panic("each of the audit's trials gives its room back")
+  }
+
+  @is_auditing = false
 }
 
 // Returns the number of the learner's file with this name, if they have one.
@@ -471,12 +486,12 @@ fn FileSystem.share(self) -> Share? {
 
 // Returns what's left of the learner's share, or else the common room.
 fn FileSystem.room_left(self) -> Room {
-  @share()?.left else @volume.free_room().minus(set_aside(@volume))
+  @share()?.left else @volume.free_room().minus(set_aside(@volume.shares, @is_auditing))
 }
 
 // Returns the free room that isn't common, since it's held for the shares and the audit.
-fn set_aside(volume: Volume) -> Room {
-  if volume.shares.is_empty() { Room {} } else { volume.shares.left.plus(audit_room) }
+fn set_aside(shares: Shares, is_auditing: Bool) -> Room {
+  if shares.is_empty() or is_auditing { shares.left } else { shares.left.plus(audit_room) }
 }
 
 // Whether this much free room could be held for a learner, in place of what's held for them now.

@@ -108,7 +108,7 @@ fn fill(edit fs: FileSystem, learner: Str, blocks: Size, files: Size) {
   fs.sign_out()
 }
 
-test "a learner with no share can only fill the common room" {
+test "a learner with no share can only fill the common room, and the audit still runs" {
   var fs = the_class()
   fill(edit fs, "cy", 8, 6)
   fs.sign_in("cy")
@@ -118,6 +118,7 @@ test "a learner with no share can only fill the common room" {
 
   fill(edit fs, "ann", 12, 4)
   fill(edit fs, "bo", 10, 3)
+  expect audit.run(edit fs).passed() and free_room(fs) == room(0, 0)
   expect fs.roll() == [
     RollEntry { learner: "ann", share: room(12, 4), used: room(12, 4) },
     RollEntry { learner: "bo", share: room(10, 3), used: room(10, 3) },
