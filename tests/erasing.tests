@@ -1,18 +1,15 @@
 import ../audit
 import ../device { Device }
 import ../leftovers { FileSystem, Problem, Remnants, RollEntry }
-import ./helpers { empty_class, free_room, restarted, room, save_as, the_class, writing }
+import ./helpers {
+  changed_blocks, empty_class, free_room, restarted, room, save_as, the_class, writing,
+}
 
 // Erases a learner, and checks that it leaves no remnant, with one write for each changed block.
 fn erase_and_check(edit fs: FileSystem, learner: Str) {
   before = copy fs.device()
   fs.erase(learner)
-  var changed = 0
-  for block in 0..before.block_count() {
-    if fs.device().read(block) != before.read(block) { changed += 1 }
-  }
-
-  expect fs.device().writes == before.writes + changed
+  expect fs.device().writes == before.writes + changed_blocks(before, fs.device())
   expect not fs.device().bytes.contains(learner)
   expect audit.sweep(fs.device()).is_empty() and fs.remnants() == Remnants {}
 }

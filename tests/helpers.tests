@@ -30,6 +30,15 @@ pub fn restarted(fs: FileSystem) -> FileSystem {
   FileSystem.mount(Device.from_sealed(fs.device().sealed()))
 }
 
+pub fn changed_blocks(before: Device, after: Device) -> Int {
+  var changed = 0
+  for block in 0..before.block_count() {
+    if after.read(block) != before.read(block) { changed += 1 }
+  }
+
+  changed
+}
+
 pub fn room(blocks: Size, files: Size) -> Room { Room { blocks, files } }
 
 pub fn free_room(fs: FileSystem) -> Room { room(fs.free_blocks(), fs.free_files()) }

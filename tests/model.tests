@@ -4,9 +4,10 @@ import random
 import ../audit
 import ../device { Device, block_size }
 import ../internal/catalog { Catalog }
-import ../leftovers { FileSystem, Problem, Remnants }
+import ../leftovers { FileSystem, Problem, Remnants, RollEntry, Room }
+import ./helpers { changed_blocks, restarted }
 
-type Learner = annabel | bo
+type Learner = annabel | bo | cy
 type Name = diary | letter_to_my_daughter | poem
 
 // A size or a position. It's often at or beside the edge of a block.
@@ -16,6 +17,11 @@ fn Length.bytes(self) -> Size {
   extras = [0, 1, 2, 300, 700, block_size - 1]
   Int(@blocks) % 6 * block_size + extras[Int(@extra) % extras.size]
 }
+
+// What the teacher does between turns. A share is some blocks, and then some files.
+type Task = give_share(Learner, u8, u8) | erase(Learner)
+
+fn small_share(blocks: u8, files: u8) -> Room { Room { blocks: blocks % 12, files: files % 4 } }
 
 type Step =
   | save(Name, Length)
@@ -29,14 +35,18 @@ type Step =
   | idle(u8)
   | sign_out(Learner)
   | pull_plug(Learner)
+  | after_sign_out(Task)
+  | after_restart(Task)
 
-// Each learner writes bytes that the other never does, and some zeros.
-fn is_from(learner: Str, byte: u8) -> Bool { byte == 0 or (byte < 128) == (learner == "annabel") }
+// Each learner writes bytes that the others never do, and some zeros.
+fn is_from(learner: Str, byte: u8) -> Bool {
+  byte == 0 or Learner.all[(byte - 1) / 85].name == learner
+}
 
 fn writing_of(learner: Learner, step_number: Int, size: Size) -> List<u8> {
-  base = if learner == :annabel { 1 } else { 128 }
+  base = 1 + 85 * Int(learner)
   List.filled_by(size, at => {
-    if step_number % 4 == 3 and at >= size / 2 { 0 } else { u8(base + (step_number + at) % 127) }
+    if step_number % 4 == 3 and at >= size / 2 { 0 } else { u8(base + (step_number + at) % 85) }
   })
 }
 
@@ -45,25 +55,67 @@ type Model {
   max_files: Int,
   learner: Learner = :annabel,
   files: Map<(Learner, Name), List<u8>> = Map(),
+  shares: Map<Learner, Room> = Map(),
 }
 
 fn Model.get(self, name: Name) -> List<u8> {
   @files.get((@learner, name)) else fail Problem.not_found
 }
 
-fn Model.free_blocks(self) -> Int {
-  @capacity - @files.values().sum(bytes => bytes.size.ceil_div(block_size))
+fn Model.used_by(self, learner: Learner) -> Room {
+  theirs = @files.filter((key, _) => key.0 == learner).values()
+  Room { blocks: theirs.sum(bytes => bytes.size.ceil_div(block_size)), files: theirs.size }
+}
+
+// Unlike a Room, this can go below zero.
+data Balance { blocks: Int, files: Int }
+
+fn Balance.less(self, blocks: Int, files: Int) -> Balance {
+  Balance { blocks: @blocks - blocks, files: @files - files }
+}
+
+fn Model.common_room(self) -> Balance {
+  var left = Balance { blocks: @capacity, files: @max_files }
+  if not @shares.is_empty() { left = left.less(2, 1) }
+  for learner in Learner.all {
+    left = if @shares.get(learner) is some(share) {
+      left.less(share.blocks, share.files + 1)
+    } else {
+      left.less(@used_by(learner).blocks, @used_by(learner).files)
+    }
+  }
+
+  left
+}
+
+fn Model.room_left(self) -> Balance {
+  share = @shares.get(@learner) else return @common_room()
+  used = @used_by(@learner)
+  Balance { blocks: share.blocks - used.blocks, files: share.files - used.files }
+}
+
+fn Model.roll(self) -> List<RollEntry> {
+  Learner.all
+    .map(it => RollEntry { learner: it.name, share: @shares.get(it), used: @used_by(it) })
+    .filter(entry => entry.share is not none or entry.used.files > 0)
 }
 
 fn Model.check_space(self, name: Name, size: Int) {
   held = @files.get((@learner, name))?.size else 0
-  if size.ceil_div(block_size) > @free_blocks() + held.ceil_div(block_size) {
-    fail Problem.no_space
+  if size.ceil_div(block_size) > @room_left().blocks + held.ceil_div(block_size) {
+    fail if @shares.has(@learner) { Problem.no_space_in_share } else { Problem.no_space }
   }
 }
 
 fn Model.put(edit self, name: Name, take bytes: List<u8>) {
-  if not @files.has((@learner, name)) and @files.size == @max_files { fail Problem.too_many_files }
+  if not @files.has((@learner, name)) and @room_left().files == 0 {
+    fail if @shares.has(@learner) {
+      Problem.too_many_files_in_share
+    } else {
+      Problem.too_many_files
+    }
+  }
+
   @check_space(name, bytes.size)
   @files[(@learner, name)] = bytes
 }
@@ -94,9 +146,61 @@ fn Model.take_step(edit self, step: Step, number: Int) {
     :remove(name) => _ = @files.swap_remove((@learner, name)) else fail Problem.not_found
     :plan(name, size) => @check_space(name, size.bytes())
     :planned_save(name, size) => @put(name, writing_of(@learner, number, size.bytes()))
-    :idle(_) => {}
+    :idle(_) | :after_sign_out(_) | :after_restart(_) => {}
     :sign_out(next) | :pull_plug(next) => @learner = next
   }
+}
+
+fn Model.do_task(edit self, task: Task) {
+  match task {
+    :give_share(learner, blocks, files) => {
+      share = small_share(blocks, files)
+      used = @used_by(learner)
+      if share.blocks < used.blocks or share.files < used.files { fail Problem.share_too_small }
+
+      var next = copy self
+      next.shares[learner] = share
+      common = next.common_room()
+      if common.blocks < 0 or common.files < 0 { fail Problem.no_room_for_share }
+      @shares = next.shares
+    }
+    :erase(learner) => {
+      if not @roll().any(entry => entry.learner == learner.name) { fail Problem.not_on_roll }
+      @files.retain((key, _) => key.0 != learner)
+      @shares.swap_remove(learner)
+    }
+  }
+}
+
+fn do_task(edit fs: FileSystem, task: Task) {
+  match task {
+    :give_share(learner, blocks, files) => {
+      share = small_share(blocks, files)
+      fs.give_share(learner.name, share.blocks, share.files)
+    }
+    :erase(learner) => fs.erase(learner.name)
+  }
+}
+
+// Does the task on both, and then gives the learner another turn.
+fn compare_task(edit fs: FileSystem, edit model: Model, task: Task) {
+  before = copy fs.device()
+  refused = refusal(() => do_task(edit fs, task))
+  expect refused == refusal(() => model.do_task(task))
+  expect fs.device().writes == before.writes + changed_blocks(before, fs.device())
+  if refused is not none {
+    expect fs.device().writes == before.writes
+  } else if task is :erase(_) {
+    check_scrubbed(fs, model)
+  }
+
+  expect fs.roll() == model.roll() and free_balance(fs) == model.common_room()
+  check_audit(fs, model)
+  fs.sign_in(model.learner.name)
+}
+
+fn free_balance(fs: FileSystem) -> Balance {
+  Balance { blocks: fs.free_blocks(), files: fs.free_files() }
 }
 
 fn take_step(edit fs: FileSystem, model: Model, step: Step, number: Int) {
@@ -136,6 +240,9 @@ fn take_step(edit fs: FileSystem, model: Model, step: Step, number: Int) {
       check_audit(fs, model)
       fs.sign_in(next.name)
     }
+    // These just end the turn, and `compare_step` goes on to the task.
+    :after_sign_out(_) => sign_out_and_check(edit fs, model)
+    :after_restart(_) => fs = restarted(fs) catch _ { panic("the device can't be mounted") }
   }
 }
 
@@ -156,9 +263,9 @@ fn check_plan(take fs: FileSystem, name: Str, bytes: [u8]) {
 // with no room changes nothing.
 fn check_audit(take fs: FileSystem, model: Model) {
   var expected = copy fs
-  if model.files.size == model.max_files {
+  if model.shares.is_empty() and model.files.size == model.max_files {
     expect audit.run(edit fs) fails Problem.too_many_files
-  } else if model.free_blocks() < 2 {
+  } else if model.shares.is_empty() and model.common_room().blocks < 2 {
     expect audit.run(edit fs) fails Problem.no_space
   } else {
     before = copy fs
@@ -170,6 +277,7 @@ fn check_audit(take fs: FileSystem, model: Model) {
   }
 
   expect fs.remnants() == expected.remnants() and fs.device().bytes == expected.device().bytes
+  expect fs.roll() == model.roll() and free_balance(fs) == model.common_room()
 }
 
 fn sweep(fs: FileSystem) -> List<audit.Finding> {
@@ -184,10 +292,14 @@ fn sign_out_and_check(edit fs: FileSystem, model: Model) {
   dirty = dirty_blocks(fs)
   writes = fs.device().writes
   expect fs.sign_out() == dirty and fs.device().writes == writes + dirty
+  check_scrubbed(fs, model)
+}
+
+fn check_scrubbed(fs: FileSystem, model: Model) {
   expect sweep(fs).is_empty()
 
-  // These two don't rely on reading the tables. The data blocks have as many nonzero bytes as the
-  // files do, and the tables have a name just as often as a file has it.
+  // These don't rely on reading the tables. The data blocks have as many nonzero bytes as the files
+  // do, and the tables have a name just as often as a file or a share has it.
   raw = fs.device().bytes
   data_start = raw.size - model.capacity * block_size
   expect raw[data_start..].count(byte => byte != 0)
@@ -197,13 +309,18 @@ fn sign_out_and_check(edit fs: FileSystem, model: Model) {
     expect raw[..data_start].find_all_bytes(name.name).size
       == model.files.keys().count(key => key.1 == name)
   }
+
+  for learner in Learner.all {
+    expect raw[..data_start].find_all_bytes(learner.name).size
+      == model.used_by(learner).files + if model.shares.has(learner) { 1 } else { 0 }
+  }
 }
 
 fn check_rules(fs: FileSystem, model: Model) {
   mine = Name.all.filter(name => model.files.has((model.learner, name)))
   expect fs.list() == mine.map(name => copy name.name)
   for name in mine { expect fs.read(name.name) == model.get(name) }
-  expect fs.free_blocks() == model.free_blocks()
+  expect free_balance(fs) == model.room_left()
 
   // What's tracked is exactly what's on the device.
   found = sweep(fs)
@@ -229,15 +346,22 @@ fn refusal(attempt: fn() fails Problem) -> Problem? {
   none
 }
 
+fn compare_step(edit fs: FileSystem, edit model: Model, step: Step, number: Int) {
+  writes = fs.device().writes
+  refused = refusal(() => take_step(edit fs, model, step, number))
+  expect refused == refusal(() => model.take_step(step, number))
+  if refused is not none { expect fs.device().writes == writes }
+  if step is :after_sign_out(task) | :after_restart(task) {
+    compare_task(edit fs, edit model, task)
+  }
+}
+
 fn compare(steps: [Step], block_count: u32, max_files: u32) {
   var fs = FileSystem.format(Device.new(block_count), max_files)
   var model = Model { capacity: fs.free_blocks(), max_files }
   fs.sign_in(model.learner.name)
   for number, step in steps {
-    writes = fs.device().writes
-    refused = refusal(() => take_step(edit fs, model, step, number))
-    expect refused == refusal(() => model.take_step(step, number))
-    if refused is not none { expect fs.device().writes == writes }
+    compare_step(edit fs, edit model, step, number)
     check_rules(fs, model)
   }
 
@@ -271,11 +395,34 @@ fn long_lesson(seed: u32) -> List<Step> {
   })
 }
 
+// A long lesson where all three learners take turns, and the teacher often steps in.
+fn lesson_with_shares(seed: u32) -> List<Step> {
+  var rng = random.new(~seed), steps = List<Step>()
+  for step in long_lesson(seed) {
+    if rng.below(6) == 0 {
+      learner = Learner.all[rng.below(3)]
+      share = Task.give_share(learner, u8(rng.below(12)), u8(rng.below(4)))
+      task = if rng.below(5) == 0 { Task.erase(learner) } else { share }
+      steps.push(:pull_plug(Learner.all[rng.below(3)]))
+      steps.push(if rng.below(2) == 0 { :after_sign_out(task) } else { :after_restart(task) })
+    }
+
+    steps.push(step)
+  }
+
+  steps
+}
+
 test "any steps keep the rules" (steps: List<Step>) { compare(steps, 22, 5) }
 
 test "a long lesson on a small device keeps the rules" (seed: u32) {
   set_time_limit(120s)
   compare(long_lesson(seed), 22, 5)
+}
+
+test "a long lesson with shares keeps the rules" (seed: u32) {
+  set_time_limit(120s)
+  compare(lesson_with_shares(seed), 22, 8)
 }
 
 // With this many files, the data starts at block 248, and a block of links ends at 256.
@@ -324,17 +471,25 @@ fn announce(edit fs: FileSystem, edit rng: random.Rng) -> List<Announced> {
 }
 
 // Leaving everything for sign-out takes the fewest writes that there can be.
-test "idle time costs no extra write, if the writes that follow it were planned" (seed: u32) {
-  set_time_limit(120s)
-  var fs = FileSystem.format(Device.new(22), 5), rng = random.new(seed)
-  var model = Model { capacity: fs.free_blocks(), max_files: 5 }
+fn check_idle_time(steps: [Step], max_files: u32, seed: u32) {
+  var fs = FileSystem.format(Device.new(22), max_files), rng = random.new(seed)
+  var model = Model { capacity: fs.free_blocks(), max_files }
   fs.sign_in(model.learner.name)
-  for number, step in long_lesson(seed) {
-    _ = refusal(() => take_step(edit fs, model, step, number))
-    _ = refusal(() => model.take_step(step, number))
+  for number, step in steps {
+    compare_step(edit fs, edit model, step, number)
 
     var planned = copy fs
     writes = announce(edit planned, edit rng)
     expect scrubs_by_sign_out(planned, 99, writes) == scrubs_by_sign_out(planned, 0, writes)
   }
+}
+
+test "idle time costs no extra write, if the writes that follow it were planned" (seed: u32) {
+  set_time_limit(120s)
+  check_idle_time(long_lesson(seed), 5, seed)
+}
+
+test "idle time costs no extra write in a lesson with shares either" (seed: u32) {
+  set_time_limit(120s)
+  check_idle_time(lesson_with_shares(seed), 8, seed)
 }
