@@ -51,6 +51,14 @@ fn do_jobs(edit best: Map<Text, Duration>, count: u32) {
   time(edit best, "cancel the plans", () => for name in names { fs.plan_write(name, 0) })
   time(edit best, "scrub a block at a time", () => for _ in names { fs.idle(1) })
   time(edit best, "sign out", () => { fs.sign_out() })
+
+  time(edit best, "give a share", () => fs.give_share("ann", count, count - 2))
+  fs.sign_in("ann")
+  time(edit best, "fill it", () => for name in names[2..] { fs.save(name, "dear") })
+  fs.sign_out()
+  time(edit best, "mount with a share", () => { fs = FileSystem.mount(fs.device()) })
+  time(edit best, "read the roll", () => { _ = fs.roll() })
+  time(edit best, "erase", () => fs.erase("ann"))
 }
 
 fn best_times(count: u32) -> Map<Text, Duration> {
