@@ -122,13 +122,18 @@ pub type FileSystem {
     }
   }
 
+  // Only the teacher's calls give, change or end a share.
+  claim every pub method except [give_share, erase] {
+    every owner: Text { @share_of(owner) == (old self).share_of(owner) }
+  }
+
 // Makes an empty file system, with room for `max_files` files among all the learners. Whatever
 // the device held before is tracked as remnants.
 pub fn FileSystem.format(take device: Device, max_files: u32) -> FileSystem fails Problem {
   claim if succeeds { result.volume.layout.max_files == max_files }
   claim if succeeds {
     result.learner() is none and every owner: Text {
-      every name: Text { result.file_of(owner, name) is none }
+      result.share_of(owner) is none and every name: Text { result.file_of(owner, name) is none }
     }
   }
 
@@ -188,6 +193,10 @@ pub fn FileSystem.roll(self) -> List<RollEntry> fails Problem {
 
 // Gives a learner a share, in place of any that they had. It's for between turns.
 pub fn FileSystem.give_share(edit self, learner: Str, blocks: Size, files: Size) fails Problem {
+  claim if (old self).learner() is not none { fails :already_signed_in }
+  claim if succeeds { @share_of(learner) == Room { blocks, files } }
+  claim @keeps_files(old self) and @keeps_others(old self, learner)
+
   if @session is not none { fail :already_signed_in }
   check_learner(learner)
   size = Room { blocks, files }
@@ -201,6 +210,10 @@ pub fn FileSystem.give_share(edit self, learner: Str, blocks: Size, files: Size)
 
 // Removes a learner's files and their share, and then scrubs every remnant. It's for between turns.
 pub fn FileSystem.erase(edit self, learner: Str) fails Problem {
+  claim if (old self).learner() is not none { fails :already_signed_in }
+  claim if succeeds { not @is_on_roll(learner) and @volume.has_no_leftovers() }
+  claim @keeps_others(old self, learner)
+
   if @session is not none { fail :already_signed_in }
   if @volume.shares.get(learner) is none and @volume.used_by(learner).files == 0 {
     fail :not_on_roll
@@ -320,7 +333,7 @@ pub fn FileSystem.save(edit self, name: Str, bytes: [u8]) fails Problem {
     == (before.learner() is not none
       and is_valid_name(name)
       and before.has_room(name, bytes.size)
-      and (before.file(name) is not none or before.volume.files.any(entry => entry is none)))
+      and (before.file(name) is not none or before.free_files() > 0))
   claim if succeeds { @file(name) == bytes and @only_changed(before, [name]) }
 
   existing = @look_up(name)
@@ -528,6 +541,22 @@ pub spec fn FileSystem.keeps_files(self, before: FileSystem) -> Bool {
 pub spec fn FileSystem.only_changed(self, before: FileSystem, names: [Str]) -> Bool {
   @learner() == before.learner()
     and every name: Text { names.has(name) or @file(name) == before.file(name) }
+}
+
+pub spec fn FileSystem.share_of(self, owner: Str) -> Room? { @volume.shares.size_of(owner) }
+
+pub spec fn FileSystem.is_on_roll(self, owner: Str) -> Bool {
+  @share_of(owner) is not none or any name: Text { @file_of(owner, name) is not none }
+}
+
+// Whether everyone but this learner has just the files and the share that they had.
+pub spec fn FileSystem.keeps_others(self, before: FileSystem, learner: Str) -> Bool {
+  every owner: Text {
+    if owner != learner {
+      @share_of(owner) == before.share_of(owner)
+        and every name: Text { @file_of(owner, name) == before.file_of(owner, name) }
+    }
+  }
 }
 
 pub spec fn is_valid_name(name: Str) -> Bool { 1 <= name.size <= max_name_size }

@@ -53,6 +53,7 @@ MountError is Shown {
 pub fn Catalog.empty(plan: Layout) -> Catalog {
   claim result.layout == plan
     and result.is_sound()
+    and result.shares.is_empty()
     and every entry in result.files { entry is none }
 
   Catalog {
@@ -83,10 +84,12 @@ pub fn Catalog.read(device: Device) -> Catalog fails MountError {
     }
 
     invariant every n in 0..number {
-      layout.has_bit(in_use, n) == (catalog.files.get(n) is some(some(_)))
+      layout.has_bit(in_use, n)
+        == (catalog.files.get(n) is some(some(_)) or catalog.shares.at(n) is not none)
     }
 
     invariant every later in number..catalog.files.size { catalog.files[later] is none }
+    invariant every later: Int { later < number or catalog.shares.at(later) is none }
 
     if ((in_use[number / 8] >> (number % 8)) & 1) == 0 { continue }
     if number >= plan.max_files { fail :damaged }
@@ -110,6 +113,8 @@ pub fn Catalog.read(device: Device) -> Catalog fails MountError {
 
 // Counts each file toward its owner's share, and fails if it doesn't fit.
 fn charge_files(edit shares: Shares, files: [File?]) fails MountError {
+  claim every number: Int { shares.at(number) == (old shares).at(number) }
+
   for entry in files {
     file = entry else continue
     share = shares.get(file.owner) else continue
@@ -235,21 +240,29 @@ pub spec fn accounts_for(files: [File?], sizes: [Int], data: Int) -> Bool {
     }
 }
 
-pub spec fn Catalog.is_sound(self) -> Bool {
-  @files.size == @layout.max_files and accounts_for(@files, @used, @layout.data)
+// Whether each share has one of the file numbers, and no file has that one.
+pub spec fn are_apart(files: [File?], shares: Shares) -> Bool {
+  every number: Int { shares.at(number) is none or files.get(number) is some(none) }
 }
 
-// Whether the device has this catalog's header, and the bits of just its files.
+pub spec fn Catalog.is_sound(self) -> Bool {
+  @files.size == @layout.max_files
+    and accounts_for(@files, @used, @layout.data)
+    and are_apart(@files, @shares)
+}
+
+// Whether the device has this catalog's header, and the bits of just its files and shares.
 pub spec fn Catalog.is_on(self, device: Device) -> Bool {
   @layout.is_in_order()
     and @layout.block_count == device.block_count()
     and @layout.heads(device)
-    and are_bits_of(device.blocks(@layout.in_use, @layout.slots), @files)
+    and are_bits_of(device.blocks(@layout.in_use, @layout.slots), @files, @shares)
 }
 
-pub spec fn are_bits_of(bits: [u8], files: [File?]) -> Bool {
+pub spec fn are_bits_of(bits: [u8], files: [File?], shares: Shares) -> Bool {
   every number: Int {
-    layout.has_bit(bits, number) == (files.get(number) is some(some(_)))
+    layout.has_bit(bits, number)
+      == (files.get(number) is some(some(_)) or shares.at(number) is not none)
   }
 }
 

@@ -106,6 +106,8 @@ pub fn decode_record(bytes: [u8]) -> Record? {
 }
 
 pub fn encode_share(owner: Str, size: Room) -> [u8; record_size] {
+  claim is_share_record(result, owner, size)
+
   marked = (share_mark << 32) + u32(size.blocks)
   encode_record(Record { size: marked, first_block: u32(size.files), owner })
 }
@@ -165,6 +167,10 @@ pub spec fn is_record(bytes: [u8], size: Int, first_block: Int, owner: [u8]) -> 
     and little_endian(bytes[..8]) == size
     and little_endian(bytes[8..12]) == first_block
     and spells(bytes[12..], owner)
+}
+
+pub spec fn is_share_record(bytes: [u8], owner: [u8], size: Room) -> Bool {
+  is_record(bytes, (share_mark << 32) + size.blocks, size.files, owner)
 }
 
 pub proof fn same_bits(a: [u8], b: [u8]) {

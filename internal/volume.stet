@@ -45,9 +45,9 @@ pub type Volume {
   claim @records.covers(@layout.records, @layout.links, layout.record_size)
   claim @links.covers(@layout.links, @layout.data, layout.link_size)
 
-  claim @files.size == @layout.max_files
+  claim @files.size == @layout.max_files and catalog.are_apart(@files, @shares)
   claim every number: Int {
-    @unused_numbers.has(number) == (@files.get(number) is some(none))
+    @unused_numbers.has(number) == (@files.get(number) is some(none) and @shares.at(number) is none)
   }
 
   // What the store has in use is exactly what the files hold.
@@ -57,9 +57,9 @@ pub type Volume {
   claim @in_use.tracks(@store.device) and @slots.tracks(@store.device)
   claim @records.tracks(@store.device) and @links.tracks(@store.device)
 
-  // What the tables should hold is the files that exist, and nothing else.
-  claim are_slots_of(@slots.image, @files) and are_records_of(@records.image, @files)
-  claim are_links_of(@links.image, @files) and are_bits_of(@in_use.image, @files)
+  // What the tables should hold is the files and shares that exist, and nothing else.
+  claim are_slots_of(@slots.image, @files) and are_records_of(@records.image, @files, @shares)
+  claim are_links_of(@links.image, @files) and are_bits_of(@in_use.image, @files, @shares)
 
   // The header and the bits are never scrubbed, since they never hold remnants.
   claim @layout.heads(@store.device) and @in_use.is_scrubbed()
@@ -69,6 +69,7 @@ pub fn Volume.format(take device: Device, plan: Layout) -> Volume {
   proved require plan.is_in_order() and plan.block_count == device.block_count()
   claim result.layout == plan
     and result.is_flushed()
+    and result.shares.is_empty()
     and every entry in result.files { entry is none }
 
   device.write(0, plan.header())
@@ -87,6 +88,7 @@ pub fn Volume.format(take device: Device, plan: Layout) -> Volume {
 pub fn Volume.open(take device: Device, take catalog: Catalog) -> Volume {
   proved require catalog.is_sound() and catalog.is_on(device)
   claim result.is_flushed() and identical(result.files, catalog.files)
+  claim identical(result.shares, catalog.shares)
   claim identical(result.store.device, device) and result.layout == catalog.layout
 
   Catalog { layout: plan, files, used, shares } = take catalog
@@ -95,15 +97,16 @@ pub fn Volume.open(take device: Device, take catalog: Catalog) -> Volume {
   var records = Table.new(plan.records, plan.links, layout.record_size)
   var links = Table.new(plan.links, plan.data, layout.link_size)
   var unused_numbers = NumberSet.new()
+  spec no_shares = Shares.new()
   for number, entry in files {
     invariant in_use.covers(plan.in_use, plan.slots, 1)
     invariant slots.covers(plan.slots, plan.records, layout.slot_size)
     invariant records.covers(plan.records, plan.links, layout.record_size)
     invariant links.covers(plan.links, plan.data, layout.link_size)
     invariant are_slots_of(slots.image, files[..number])
-    invariant are_records_of(records.image, files[..number])
+    invariant are_records_of(records.image, files[..number], no_shares)
     invariant are_links_of(links.image, files[..number])
-    invariant are_bits_of(in_use.image, files[..number])
+    invariant are_bits_of(in_use.image, files[..number], no_shares)
     invariant every n: Int {
       unused_numbers.has(n) == (files[..number].get(n) is some(none))
     }
@@ -121,12 +124,7 @@ pub fn Volume.open(take device: Device, take catalog: Catalog) -> Volume {
     }
   }
 
-  for owner, share in shares.by_learner {
-    unused_numbers.remove(share.number)
-    records.set(share.number, layout.encode_share(owner, share.size))
-    mark_in_use(edit in_use, share.number, true)
-  }
-
+  enter_shares(edit records, edit in_use, edit unused_numbers, shares)
   proof layout.same_bits(in_use.image, device.blocks(plan.in_use, plan.slots))
   in_use.find_remnants(device)
   slots.find_remnants(device)
@@ -179,6 +177,7 @@ pub fn Volume.create(edit self, owner: Str, name: Str) -> Size {
   claim @contents(result).size == 0
     and @only_changed(old self, result)
     and @gave_no_blocks(old self)
+  claim @keeps_shares(old self)
 
   number = @unused_numbers.lowest() else panic("the caller checks that a number is unused")
   @unused_numbers.remove(number)
@@ -196,6 +195,7 @@ pub fn Volume.create(edit self, owner: Str, name: Str) -> Size {
 pub fn Volume.write(edit self, number: Size, at: Size, bytes: [u8]) {
   claim @contents(number) == overwritten((old self).contents(number), at, bytes)
   claim @only_edited(old self, number)
+  claim @keeps_shares(old self)
   claim every earlier: Volume {
     if (old self).gave_no_blocks(earlier) { @gave_clean_blocks(earlier) }
   }
@@ -213,6 +213,7 @@ pub fn Volume.write(edit self, number: Size, at: Size, bytes: [u8]) {
 pub fn Volume.truncate(edit self, number: Size, size: Size) {
   claim @contents(number) == part_of((old self).contents(number), 0, size)
   claim @only_edited(old self, number) and @gave_no_blocks(old self)
+  claim @keeps_shares(old self)
 
   edit file = existing(edit @files, number)
   if size >= file.size { return }
@@ -237,6 +238,7 @@ pub fn Volume.rename(edit self, number: Size, name: Str) {
 // Deletes a file by clearing its bit, which leaves the rest of it as remnants.
 pub fn Volume.remove(edit self, number: Size) {
   claim @files.get(number) is some(none) and @only_changed(old self, number)
+  claim @keeps_shares(old self)
 
   edit file = existing(edit @files, number)
   @shares.charge(file.owner, blocks: -file.blocks.size, files: -1)
@@ -251,6 +253,9 @@ pub fn Volume.remove(edit self, number: Size) {
 
 // Gives a learner a share. It replaces any that they had, and keeps that one's number.
 pub fn Volume.give_share(edit self, owner: Str, size: Room) {
+  claim @shares.size_of(owner) == size and @shares.only_changed(old @shares, owner)
+  claim @keeps_files(old self)
+
   left = size.minus(@used_by(owner))
   found = @shares.get(owner)?.number else @unused_numbers.lowest()
   number = found else panic("the caller checks that a number is unused")
@@ -262,6 +267,9 @@ pub fn Volume.give_share(edit self, owner: Str, size: Room) {
 
 // Ends a learner's share, if they have one, which leaves its record as a remnant.
 pub fn Volume.end_share(edit self, owner: Str) {
+  claim @shares.get(owner) is none and @shares.only_changed(old @shares, owner)
+  claim @keeps_files(old self)
+
   share = @shares.get(owner) else return
   @records.abandon(share.number)
   mark_in_use(edit @in_use, share.number, false)
@@ -271,7 +279,11 @@ pub fn Volume.end_share(edit self, owner: Str) {
 
 // Deletes all of a learner's files.
 pub fn Volume.remove_all(edit self, owner: Str) {
+  claim @removed_files_of(old self, owner, @files.size) and @keeps_shares(old self)
+
   for number in 0..@files.size {
+    invariant @removed_files_of(old self, owner, number) and @keeps_shares(old self)
+
     if is_owned_by(@files[number], owner) { @remove(number) }
   }
 }
@@ -435,6 +447,46 @@ fn cut_blocks(edit file: File, edit store: Store, edit links: Table, size: Size)
   if file.blocks.last() is some(last) {
     store.cut(last, size - (kept - 1) * block_size)
     abandon_link(edit links, last)
+  }
+}
+
+fn enter_shares(edit records: Table, edit in_use: Table, edit unused: NumberSet, shares: Shares) {
+  proved require in_use.entry_size == 1
+  claim records.follows(old records) and in_use.follows(old in_use)
+  claim every n: Int {
+    if shares.at(n) is some((owner, size)) {
+      layout.is_share_record(records.entry(n), owner, size)
+    } else {
+      records.entry(n) == (old records).entry(n)
+    }
+  }
+
+  claim every n: Int {
+    unused.has(n) == ((old unused).has(n) and shares.at(n) is none)
+  }
+
+  claim every n: Int {
+    layout.has_bit(in_use.image, n)
+      == (layout.has_bit(old in_use.image, n) or shares.at(n) is not none)
+  }
+
+  for owner, share in shares.by_learner {
+    invariant records.follows(old records) and in_use.follows(old in_use)
+    invariant every n: Int {
+      if shares.at(n) is some((learner, size)) and not _rest.has(learner) {
+        layout.is_share_record(records.entry(n), learner, size)
+          and layout.has_bit(in_use.image, n)
+          and not unused.has(n)
+      } else {
+        records.entry(n) == (old records).entry(n)
+          and layout.has_bit(in_use.image, n) == layout.has_bit(old in_use.image, n)
+          and unused.has(n) == (old unused).has(n)
+      }
+    }
+
+    unused.remove(share.number)
+    records.set(share.number, layout.encode_share(owner, share.size))
+    mark_in_use(edit in_use, share.number, true)
   }
 }
 

@@ -48,6 +48,20 @@ pub spec fn Volume.only_edited(self, before: Volume, number: Int) -> Bool {
     and @is_named(number, was.owner, was.name)
 }
 
+// Whether this learner's files with numbers below `end` are gone, and the rest are as they were.
+pub spec fn Volume.removed_files_of(self, before: Volume, owner: Str, end: Int) -> Bool {
+  @files.size == before.files.size and every number in 0..@files.size {
+    if number < end and before.files[number] is some(file) and file.owner == owner {
+      @files[number] is none
+    } else {
+      identical(@files[number], before.files[number])
+        and @contents(number) == before.contents(number)
+    }
+  }
+}
+
+pub spec fn Volume.keeps_shares(self, before: Volume) -> Bool { @shares.keeps_sizes(before.shares) }
+
 // Whether each block that a file has gained holds that file's bytes, and otherwise only zeros.
 pub spec fn Volume.gave_clean_blocks(self, before: Volume) -> Bool {
   opaque
@@ -82,11 +96,17 @@ spec fn are_slots_of(slots: [u8], files: [File?]) -> Bool {
   }
 }
 
-// Whether each record is that of the file with its number, or else only zeros.
-spec fn are_records_of(records: [u8], files: [File?]) -> Bool {
+// Whether each record is that of the file or the share with its number, or else only zeros.
+spec fn are_records_of(records: [u8], files: [File?], shares: Shares) -> Bool {
   every number: Int {
     record = entry_in(records, layout.record_size, number)
-    if files.get(number) is some(some(file)) { file.has_record(record) } else { is_blank(record) }
+    if files.get(number) is some(some(file)) {
+      file.has_record(record)
+    } else if shares.at(number) is some((owner, size)) {
+      layout.is_share_record(record, owner, size)
+    } else {
+      is_blank(record)
+    }
   }
 }
 
@@ -132,15 +152,16 @@ pub spec fn Volume.is_scrubbed(self) -> Bool {
   @slots.is_scrubbed() and @records.is_scrubbed() and @links.is_scrubbed()
 }
 
-// Whether each byte of the raw device is a zero, the header's, or part of a file that exists.
+// Whether each byte of the raw device is a zero, the header's, or part of a file or a share that
+// exists.
 pub spec fn Volume.has_no_leftovers(self) -> Bool {
   device = @store.device
   @layout.is_in_order()
     and @layout.block_count == device.block_count()
     and @layout.heads(device)
-    and are_bits_of(device.blocks(@layout.in_use, @layout.slots), @files)
+    and are_bits_of(device.blocks(@layout.in_use, @layout.slots), @files, @shares)
     and are_slots_of(device.blocks(@layout.slots, @layout.records), @files)
-    and are_records_of(device.blocks(@layout.records, @layout.links), @files)
+    and are_records_of(device.blocks(@layout.records, @layout.links), @files, @shares)
     and are_links_of(device.blocks(@layout.links, @layout.data), @files)
     and every block in @layout.data..@layout.block_count {
       every offset in 0..block_size {
