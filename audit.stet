@@ -76,6 +76,13 @@ pub fn run(edit fs: FileSystem) -> Report fails Problem | MountError {
   // An audit that's refused changes nothing.
   claim if fails Problem(_) { identical(fs, old fs) }
 
+  // While anyone has a share, it's only refused during a turn, and nobody else gets its room.
+  claim if (old fs).has_shares() and (old fs).learner() is none and not (old fs).is_in_audit() {
+    never fails Problem(_)
+  }
+
+  claim if fs.is_in_audit() { (old fs).is_in_audit() }
+
   // It never passes a device where a sweep would have found something.
   claim if succeeds and result.passed() { sweep((old fs).device()).is_empty() }
   claim if succeeds { result.remnants_before == sweep((old fs).device()) }

@@ -6,7 +6,7 @@
 pub module
 
 import ./device { Device, block_size }
-import ./internal/catalog { Catalog, has_unique_names, number_of }
+import ./internal/catalog { Catalog, has_unique_names, number_of, usage_in }
 import ./internal/layout { Layout, blocks_for }
 import ./internal/room
 import ./internal/shares { Share, Shares }
@@ -102,6 +102,11 @@ pub type FileSystem {
     }
   }
 
+  // There's free room for everyone to fill their share, and then for the audit.
+  claim @can_spare(0, 0)
+  claim if @has_shares() and not @is_auditing { @can_spare(2, 1) }
+  claim every pub method except [begin_audit, end_audit] { @is_auditing == old @is_auditing }
+
   claim every pub method { @volume.layout == old @volume.layout }
 
   // A call that's refused changes nothing.
@@ -122,6 +127,13 @@ pub type FileSystem {
     }
   }
 
+  // Nor does any change how much room they use.
+  claim every pub method except [erase] {
+    every owner: Text {
+      (old self).learner() == owner or @usage_of(owner) == (old self).usage_of(owner)
+    }
+  }
+
   // Only the teacher's calls give, change or end a share.
   claim every pub method except [give_share, erase] {
     every owner: Text { @share_of(owner) == (old self).share_of(owner) }
@@ -130,7 +142,10 @@ pub type FileSystem {
 // Makes an empty file system, with room for `max_files` files among all the learners. Whatever
 // the device held before is tracked as remnants.
 pub fn FileSystem.format(take device: Device, max_files: u32) -> FileSystem fails Problem {
-  claim if succeeds { result.volume.layout.max_files == max_files }
+  claim if succeeds {
+    result.volume.layout.max_files == max_files and not result.is_auditing
+  }
+
   claim if succeeds {
     result.learner() is none and every owner: Text {
       result.share_of(owner) is none and every name: Text { result.file_of(owner, name) is none }
@@ -145,7 +160,7 @@ pub fn FileSystem.format(take device: Device, max_files: u32) -> FileSystem fail
 // find the remnants of a turn that never reached its sign-out, and writes nothing.
 pub fn FileSystem.mount(take device: Device) -> FileSystem fails MountError {
   claim if succeeds {
-    result.learner() is none and identical(result.device(), device)
+    result.learner() is none and identical(result.device(), device) and not result.is_auditing
   }
 
   found = Catalog.read(device)
@@ -158,10 +173,18 @@ pub fn FileSystem.mount(take device: Device) -> FileSystem fails MountError {
 pub fn FileSystem.device(self) -> read Device { @volume.store.device }
 
 // How many more blocks the learner can take. Between turns, it's those in the common room.
-pub fn FileSystem.free_blocks(self) -> Int { @room_left().blocks }
+pub fn FileSystem.free_blocks(self) -> Int {
+  claim result == @blocks_left() and result <= @volume.store.free_blocks()
+
+  @room_left().blocks
+}
 
 // How many more files the learner can make. Between turns, it's those in the common room.
-pub fn FileSystem.free_files(self) -> Int { @room_left().files }
+pub fn FileSystem.free_files(self) -> Int {
+  claim result == @files_left() and result <= @volume.unused_numbers.size
+
+  @room_left().files
+}
 
 pub fn FileSystem.remnants(self) -> Remnants {
   Remnants {
@@ -179,6 +202,8 @@ pub fn FileSystem.scrub_writes(self) -> Size { @volume.store.scrub_writes }
 // Lists everyone who has a share or a file, in the order of their names' bytes. It's for between
 // turns.
 pub fn FileSystem.roll(self) -> List<RollEntry> fails Problem {
+  claim succeeds == (@learner() is none)
+
   if @session is not none { fail :already_signed_in }
 
   var usage = catalog.usage(@volume.files)
@@ -194,6 +219,10 @@ pub fn FileSystem.roll(self) -> List<RollEntry> fails Problem {
 // Gives a learner a share, in place of any that they had. It's for between turns.
 pub fn FileSystem.give_share(edit self, learner: Str, blocks: Size, files: Size) fails Problem {
   claim if (old self).learner() is not none { fails :already_signed_in }
+  claim succeeds
+    == ((old self).learner() is none
+      and 1 <= learner.size <= max_learner_size
+      and (old self).allows_share(learner, blocks, files))
   claim if succeeds { @share_of(learner) == Room { blocks, files } }
   claim @keeps_files(old self) and @keeps_others(old self, learner)
 
@@ -211,6 +240,7 @@ pub fn FileSystem.give_share(edit self, learner: Str, blocks: Size, files: Size)
 // Removes a learner's files and their share, and then scrubs every remnant. It's for between turns.
 pub fn FileSystem.erase(edit self, learner: Str) fails Problem {
   claim if (old self).learner() is not none { fails :already_signed_in }
+  claim succeeds == ((old self).learner() is none and (old self).is_on_roll(learner))
   claim if succeeds { not @is_on_roll(learner) and @volume.has_no_leftovers() }
   claim @keeps_others(old self, learner)
 
@@ -333,7 +363,7 @@ pub fn FileSystem.save(edit self, name: Str, bytes: [u8]) fails Problem {
     == (before.learner() is not none
       and is_valid_name(name)
       and before.has_room(name, bytes.size)
-      and (before.file(name) is not none or before.free_files() > 0))
+      and (before.file(name) is not none or before.files_left() > 0))
   claim if succeeds { @file(name) == bytes and @only_changed(before, [name]) }
 
   existing = @look_up(name)
@@ -369,6 +399,9 @@ pub fn FileSystem.write(edit self, name: Str, at: Size, bytes: [u8]) fails Probl
   if bytes.is_empty() { return }
   @check_space(number, at + bytes.size)
   @volume.write(number, at, bytes)
+  prove @volume.contents(number).size == max(before.volume.contents(number).size, at + bytes.size)
+  prove catalog.blocks_of(@volume.files[number]).size
+    == max(catalog.blocks_of(before.volume.files[number]).size, blocks_for(at + bytes.size))
   @volume.flush()
   @note_progress(name, at + bytes.size)
 }
@@ -399,6 +432,9 @@ pub fn FileSystem.resize(edit self, name: Str, size: Size) fails Problem {
     @volume.flush()
   } else {
     @volume.write(number, size, [])
+
+    // Writing nothing past a file's end just fills the gap.
+    prove @volume.contents(number) == resized(before.volume.contents(number), size)
     @volume.flush()
     @note_progress(name, size)
   }
@@ -481,12 +517,22 @@ fn check_name(name: Str) fails Problem {
 
 // Fails unless there are enough blocks to grow a file, or a new one, to this size.
 fn FileSystem.check_space(self, number: Size?, size: Int) fails Problem {
+  spec had = if number is some(n) and @volume.files.get(n) is some(some(file)) {
+    file.blocks.size
+  } else {
+    0
+  }
+
+  claim succeeds == (blocks_for(size) - had <= @blocks_left())
+
   held = if number is some(existing) { @volume.file(existing).blocks.size } else { 0 }
   if blocks_for(size) - held <= @free_blocks() { return }
   if @share() is none { fail :no_space } else { fail :no_space_in_share }
 }
 
 fn FileSystem.check_free_file(self) fails Problem {
+  claim succeeds == (@files_left() > 0)
+
   if @free_files() > 0 { return }
   if @share() is none { fail :too_many_files } else { fail :too_many_files_in_share }
 }
@@ -545,6 +591,11 @@ pub spec fn FileSystem.only_changed(self, before: FileSystem, names: [Str]) -> B
 
 pub spec fn FileSystem.share_of(self, owner: Str) -> Room? { @volume.shares.size_of(owner) }
 
+pub type Usage = catalog.Usage
+
+// How many blocks and files a learner uses.
+pub spec fn FileSystem.usage_of(self, owner: Str) -> Usage { usage_in(@volume.files, owner) }
+
 pub spec fn FileSystem.is_on_roll(self, owner: Str) -> Bool {
   @share_of(owner) is not none or any name: Text { @file_of(owner, name) is not none }
 }
@@ -561,7 +612,55 @@ pub spec fn FileSystem.keeps_others(self, before: FileSystem, learner: Str) -> B
 
 pub spec fn is_valid_name(name: Str) -> Bool { 1 <= name.size <= max_name_size }
 
-// Whether this many bytes would fit in the free blocks and those that the file already has.
+// This is only true inside `audit.run`.
+pub spec fn FileSystem.is_in_audit(self) -> Bool { @is_auditing }
+
+pub spec fn FileSystem.has_shares(self) -> Bool { not @volume.shares.is_empty() }
+
+// Whether this much would still be free, if every learner filled their share.
+spec fn FileSystem.can_spare(self, blocks: Int, files: Int) -> Bool {
+  @volume.unshared_blocks() >= blocks and @volume.unshared_files() >= files
+}
+
+// Whether this share covers the learner's files, and would leave a common room of at least zero.
+pub spec fn FileSystem.allows_share(self, learner: Str, blocks: Int, files: Int) -> Bool {
+  used = @usage_of(learner)
+  used.blocks <= blocks
+    and used.files <= files
+    and if @share_of(learner) is some(had) {
+      @can_spare(blocks - had.blocks + 2, files - had.files + 1)
+    } else {
+      // A new share takes a file number too.
+      @can_spare(blocks - used.blocks + 2, files - used.files + 2)
+    }
+}
+
+// How many more blocks the learner can take. With a share, that depends on nobody else.
+pub spec fn FileSystem.blocks_left(self) -> Int {
+  if @learner() is some(learner) and @share_of(learner) is some(share) {
+    share.blocks - @usage_of(learner).blocks
+  } else {
+    @volume.unshared_blocks() - if @has_shares() and not @is_auditing { 2 } else { 0 }
+  }
+}
+
+// The same, for files.
+pub spec fn FileSystem.files_left(self) -> Int {
+  if @learner() is some(learner) and @share_of(learner) is some(share) {
+    share.files - @usage_of(learner).files
+  } else {
+    @volume.unshared_files() - if @has_shares() and not @is_auditing { 1 } else { 0 }
+  }
+}
+
+// Whether this many bytes would fit in the blocks that are left and those that the file already
+// has.
 pub spec fn FileSystem.has_room(self, name: Str, size: Int) -> Bool {
-  size <= (@free_blocks() + (@file(name)?.size else 0).ceil_div(block_size)) * block_size
+  size <= (@blocks_left() + (@file(name)?.size else 0).ceil_div(block_size)) * block_size
+}
+
+pub proof fn nobody_passes_their_share(fs: FileSystem, learner: Str) {
+  claim if fs.share_of(learner) is some(share) {
+    fs.usage_of(learner).blocks <= share.blocks and fs.usage_of(learner).files <= share.files
+  }
 }

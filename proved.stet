@@ -56,6 +56,24 @@ pub fn saving_is_private(
   read_as(edit fs, reader, asked) == before
 }
 
+// What one learner saves makes no difference to the room that's left in another's share.
+pub fn a_share_hides_what_others_use(
+  edit fs: FileSystem,
+  writer: Str,
+  holder: Str,
+  name: Str,
+  bytes: [u8],
+) -> Bool {
+  require writer != holder
+  claim if succeeds and (old fs).share_of(holder) is not none { result }
+
+  before = room_of(edit fs, holder)
+  fs.sign_in(writer)
+  fs.save(name, bytes)
+  fs.sign_out()
+  room_of(edit fs, holder) == before
+}
+
 pub fn a_sealed_copy_loads_as_it_was(device: Device) -> Bool {
   claim succeeds and result
 
@@ -97,6 +115,13 @@ fn read_as(edit fs: FileSystem, learner: Str, name: Str) -> List<u8>? {
   found: List<u8>? = fs.read(name) catch :not_found { none }
   fs.sign_out()
   found
+}
+
+fn room_of(edit fs: FileSystem, learner: Str) -> (Int, Int) {
+  fs.sign_in(learner)
+  room = (fs.free_blocks(), fs.free_files())
+  fs.sign_out()
+  room
 }
 
 fn is_zeros(bytes: [u8], size: Size) -> Bool { bytes.size == size and bytes.all(byte => byte == 0) }

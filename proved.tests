@@ -1,6 +1,6 @@
 // The rules in proved.stet say nothing of a call that's refused, so this shows that each can apply.
 
-import ./tests/helpers { classroom, writing }
+import ./tests/helpers { classroom, the_class, writing }
 
 test "each rule runs to its end on a device with remnants" {
   var fs = classroom()
@@ -11,4 +11,10 @@ test "each rule runs to its end on a device with remnants" {
   fs.sign_out()
   expect saving_is_private(edit fs, "bo", "ann", "diary", "bo's", each("diary", "none"))
   expect writing_outlasts_scrubbing(edit fs, "ann", "diary", "shorter", 2)
+}
+
+test "only a share hides what others use" {
+  var fs = the_class()
+  expect a_share_hides_what_others_use(edit fs, each("bo", "cy"), "ann", "sums", "7 x 8 = 56")
+  expect not a_share_hides_what_others_use(edit fs, "di", "cy", "sums", "7 x 8 = 56")
 }

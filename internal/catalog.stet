@@ -65,7 +65,9 @@ pub fn Catalog.empty(plan: Layout) -> Catalog {
 
 pub fn Catalog.read(device: Device) -> Catalog fails MountError {
   claim if succeeds { result.is_sound() and has_unique_names(result.files) }
-  claim if succeeds { result.is_on(device) }
+  claim if succeeds {
+    result.is_on(device) and are_charged(result.files, result.shares)
+  }
 
   if not device.bytes.starts_with(layout.magic) { fail :not_formatted }
   plan = Layout.decode(device.read(0)) else fail :damaged
@@ -89,6 +91,7 @@ pub fn Catalog.read(device: Device) -> Catalog fails MountError {
     }
 
     invariant every later in number..catalog.files.size { catalog.files[later] is none }
+    invariant are_charged([], catalog.shares)
     invariant every later: Int { later < number or catalog.shares.at(later) is none }
 
     if ((in_use[number / 8] >> (number % 8)) & 1) == 0 { continue }
@@ -113,9 +116,13 @@ pub fn Catalog.read(device: Device) -> Catalog fails MountError {
 
 // Counts each file toward its owner's share, and fails if it doesn't fit.
 fn charge_files(edit shares: Shares, files: [File?]) fails MountError {
+  proved require are_charged([], shares)
   claim every number: Int { shares.at(number) == (old shares).at(number) }
+  claim if succeeds { are_charged(files, shares) }
 
-  for entry in files {
+  for number, entry in files {
+    invariant are_charged(files[..number], shares)
+
     file = entry else continue
     share = shares.get(file.owner) else continue
     if not file.room().fits_in(share.left) { fail :damaged }
@@ -238,6 +245,32 @@ pub spec fn accounts_for(files: [File?], sizes: [Int], data: Int) -> Bool {
     and every block in 0..sizes.size {
       sizes[block] == 0 or any entry in files { blocks_of(entry).has(block) }
     }
+}
+
+pub spec data Usage { blocks: Int, files: Int }
+
+// How many blocks and files a learner has.
+pub spec fn usage_in(files: [File?], owner: Str) -> Usage {
+  opaque
+  Usage {
+    blocks: files.sum(entry => if entry is some(file) and file.owner == owner {
+      file.blocks.size
+    } else {
+      0
+    }),
+    files: files.count(entry => entry is some(file) and file.owner == owner),
+  }
+}
+
+// Whether what's left of each share is its size, less what its learner's files use.
+pub spec fn are_charged(files: [File?], shares: Shares) -> Bool {
+  opaque
+  every owner: Text {
+    if shares.get(owner) is some(share) {
+      used = usage_in(files, owner)
+      share.left.is_down_from(share.size, used.blocks, used.files)
+    }
+  }
 }
 
 // Whether each share has one of the file numbers, and no file has that one.

@@ -25,6 +25,7 @@ pub fn NumberSet.has(self, number: Int) -> Bool { @members.has(number) }
 
 pub fn NumberSet.add(edit self, number: Size) {
   claim every n: Int { @has(n) == (n == number or (old self).has(n)) }
+  claim @size == old @size + if (old self).has(number) { 0 } else { 1 }
 
   if not @members.add(number) { return }
   @counted = proof_only(@counted.with_key(number))
@@ -34,6 +35,7 @@ pub fn NumberSet.add(edit self, number: Size) {
 
 pub fn NumberSet.remove(edit self, number: Size) {
   claim every n: Int { @has(n) == (n != number and (old self).has(n)) }
+  claim @size == old @size - if (old self).has(number) { 1 } else { 0 }
 
   if not @members.remove(number) { return }
   @counted = proof_only(@counted.without(number))

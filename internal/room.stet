@@ -11,3 +11,7 @@ pub fn Room.minus(self, other: Room) -> Room {
 }
 
 pub fn Room.fits_in(self, other: Room) -> Bool { @blocks <= other.blocks and @files <= other.files }
+
+pub spec fn Room.is_down_from(self, before: Room, blocks: Int, files: Int) -> Bool {
+  @blocks == before.blocks - blocks and @files == before.files - files
+}

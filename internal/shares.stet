@@ -15,6 +15,9 @@ pub type Shares {
   // What's left of all the shares together.
   pub readonly left: Room = Room {},
 }
+  claim @left.blocks == @by_learner.values().sum(share => share.left.blocks)
+  claim @left.files == @by_learner.values().sum(share => share.left.files)
+
   // No two shares have the same number.
   claim every learner, share in @by_learner {
     every other, others in @by_learner { learner == other or share.number != others.number }
@@ -28,7 +31,11 @@ pub fn Shares.new() -> Shares {
 
 pub fn Shares.is_empty(self) -> Bool { @by_learner.is_empty() }
 
-pub fn Shares.get(self, learner: Str) -> Share? { @by_learner.get(learner) }
+pub fn Shares.get(self, learner: Str) -> Share? {
+  claim if result is some(share) { share.left.fits_in(@left) }
+
+  @by_learner.get(learner)
+}
 
 // Gives a learner a share, in place of any that they had.
 pub fn Shares.put(edit self, learner: Str, share: Share) {
@@ -66,6 +73,7 @@ pub fn Shares.remove(edit self, learner: Str) {
 // Takes blocks and files out of a learner's share, if they have one. Negative amounts give it back.
 pub fn Shares.charge(edit self, learner: Str, blocks: Int, files: Int) {
   claim @only_changed(old self, learner) and @keeps_sizes(old self)
+  claim @charged(old self, learner, blocks, files)
   claim every number: Int { @at(number) == (old self).at(number) }
 
   edit share = @by_learner.get(learner) else return
@@ -99,5 +107,17 @@ pub spec fn Shares.size_of(self, learner: Str) -> Room? { @get(learner)?.size }
 
 // Whether the same learners have shares, of the same sizes.
 pub spec fn Shares.keeps_sizes(self, before: Shares) -> Bool {
-  every learner: Text { @size_of(learner) == before.size_of(learner) }
+  @is_empty() == before.is_empty()
+    and every learner: Text { @size_of(learner) == before.size_of(learner) }
+}
+
+// Whether this much has come out of the learner's share, if they have one.
+pub spec fn Shares.charged(self, before: Shares, learner: Str, blocks: Int, files: Int) -> Bool {
+  if before.get(learner) is some(had) {
+    @get(learner) is some(has)
+      and has.left.is_down_from(had.left, blocks, files)
+      and @left.is_down_from(before.left, blocks, files)
+  } else {
+    @get(learner) is none and @left == before.left
+  }
 }

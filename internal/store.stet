@@ -46,6 +46,13 @@ pub type Store {
     }
   }
 
+  // Each free block is counted once.
+  claim every block in @first_block..@fills.size {
+    if @fills[block].used == 0 {
+      @freed.has(block) == @fills[block].has_remnants() and @blank.has(block) != @freed.has(block)
+    }
+  }
+
 // Takes over a device, given how much of each block is in use. Whatever else is in its data blocks
 // is a remnant.
 pub fn Store.new(take device: Device, first_block: Size, used: [Offset]) -> Store {
@@ -88,6 +95,7 @@ pub fn Store.allocate(edit self, at: Offset, bytes: [u8]) -> Size {
   claim @first_block <= result < (old self).sizes().size and (old self).sizes()[result] == 0
   claim @sizes() == (old self).sizes().with_item_at(result, at + bytes.size)
   claim @only_wrote(old self, result)
+  claim @free_blocks() == (old self).free_blocks() - 1
   claim every offset in 0..block_size {
     @device.byte(result, offset)
       == if at <= offset < at + bytes.size { bytes[offset - at] } else { 0 }
@@ -114,6 +122,7 @@ pub fn Store.write(edit self, block: Size, at: Offset, bytes: [u8]) {
   claim @first_block <= block < (old self).sizes().size
   claim @sizes() == (old self).sizes().with_item_at(block, max(old_size, at + bytes.size))
   claim @only_wrote(old self, block)
+  claim @free_blocks() == (old self).free_blocks() - if old_size == 0 { 1 } else { 0 }
   claim every offset in 0..block_size {
     @device.byte(block, offset)
       == if at <= offset < at + bytes.size {
@@ -153,6 +162,8 @@ pub fn Store.cut(edit self, block: Size, size: Offset) {
   require @first_block <= block < @fills.size, size <= @fills[block].used
   claim @sizes() == (old self).sizes().with_item_at(block, size)
   claim identical(@device, old @device) and @first_block == old @first_block
+  claim @free_blocks()
+    == (old self).free_blocks() + if size == 0 and (old self).sizes()[block] > 0 { 1 } else { 0 }
 
   @fills[block].used = u16(size)
   has_remnants = @fills[block].has_remnants()
@@ -284,6 +295,7 @@ pub spec fn Store.is_spotless(self) -> Bool {
 pub spec fn Store.keeps_contents(self, before: Store) -> Bool {
   @sizes() == before.sizes()
     and @first_block == before.first_block
+    and @free_blocks() == before.free_blocks()
     and every block in @first_block..@sizes().size {
       every offset in 0..@sizes()[block] {
         @device.byte(block, offset) == before.device.byte(block, offset)

@@ -5,8 +5,8 @@ part volume_terms, volume_lemmas
 
 import ../device { Device, block_size }
 import ./catalog {
-  Catalog, File, accounts_for, are_bits_of, are_only_in, blocks_of, has_no_repeats, is_owned_by,
-  moves_blocks,
+  Catalog, File, accounts_for, are_bits_of, are_charged, are_only_in, blocks_of, has_no_repeats,
+  is_owned_by, moves_blocks, usage_in,
 }
 import ./layout { Layout, blocks_for }
 import ./number_set { NumberSet }
@@ -53,6 +53,9 @@ pub type Volume {
   // What the store has in use is exactly what the files hold.
   claim accounts_for(@files, @store.sizes(), @layout.data)
 
+  // Each share is charged for just its learner's files.
+  claim are_charged(@files, @shares)
+
   // Every remnant in a table is tracked.
   claim @in_use.tracks(@store.device) and @slots.tracks(@store.device)
   claim @records.tracks(@store.device) and @links.tracks(@store.device)
@@ -87,6 +90,7 @@ pub fn Volume.format(take device: Device, plan: Layout) -> Volume {
 // found by comparing the device with what those files account for.
 pub fn Volume.open(take device: Device, take catalog: Catalog) -> Volume {
   proved require catalog.is_sound() and catalog.is_on(device)
+  proved require are_charged(catalog.files, catalog.shares)
   claim result.is_flushed() and identical(result.files, catalog.files)
   claim identical(result.shares, catalog.shares)
   claim identical(result.store.device, device) and result.layout == catalog.layout
@@ -144,8 +148,14 @@ pub fn Volume.free_room(self) -> Room {
 
 // Returns how much room a learner's files take.
 pub fn Volume.used_by(self, owner: Str) -> Room {
+  claim result.blocks == usage_in(@files, owner).blocks
+    and result.files == usage_in(@files, owner).files
+
   var used = Room {}
-  for entry in @files {
+  for number, entry in @files {
+    invariant used.blocks == usage_in(@files[..number], owner).blocks
+    invariant used.files == usage_in(@files[..number], owner).files
+
     if entry is some(file) and file.owner == owner { used = used.plus(file.room()) }
   }
 
@@ -177,7 +187,7 @@ pub fn Volume.create(edit self, owner: Str, name: Str) -> Size {
   claim @contents(result).size == 0
     and @only_changed(old self, result)
     and @gave_no_blocks(old self)
-  claim @keeps_shares(old self)
+  claim @charged(old self, owner, 0, 1)
 
   number = @unused_numbers.lowest() else panic("the caller checks that a number is unused")
   @unused_numbers.remove(number)
@@ -195,7 +205,7 @@ pub fn Volume.create(edit self, owner: Str, name: Str) -> Size {
 pub fn Volume.write(edit self, number: Size, at: Size, bytes: [u8]) {
   claim @contents(number) == overwritten((old self).contents(number), at, bytes)
   claim @only_edited(old self, number)
-  claim @keeps_shares(old self)
+  claim @charged_for_edit(old self, number)
   claim every earlier: Volume {
     if (old self).gave_no_blocks(earlier) { @gave_clean_blocks(earlier) }
   }
@@ -213,7 +223,7 @@ pub fn Volume.write(edit self, number: Size, at: Size, bytes: [u8]) {
 pub fn Volume.truncate(edit self, number: Size, size: Size) {
   claim @contents(number) == part_of((old self).contents(number), 0, size)
   claim @only_edited(old self, number) and @gave_no_blocks(old self)
-  claim @keeps_shares(old self)
+  claim @charged_for_edit(old self, number)
 
   edit file = existing(edit @files, number)
   if size >= file.size { return }
@@ -238,7 +248,8 @@ pub fn Volume.rename(edit self, number: Size, name: Str) {
 // Deletes a file by clearing its bit, which leaves the rest of it as remnants.
 pub fn Volume.remove(edit self, number: Size) {
   claim @files.get(number) is some(none) and @only_changed(old self, number)
-  claim @keeps_shares(old self)
+  claim (old @files).get(number) is some(some(was))
+    and @charged(old self, was.owner, -was.blocks.size, -1)
 
   edit file = existing(edit @files, number)
   @shares.charge(file.owner, blocks: -file.blocks.size, files: -1)
@@ -280,9 +291,11 @@ pub fn Volume.end_share(edit self, owner: Str) {
 // Deletes all of a learner's files.
 pub fn Volume.remove_all(edit self, owner: Str) {
   claim @removed_files_of(old self, owner, @files.size) and @keeps_shares(old self)
+  claim @took_no_room(old self)
 
   for number in 0..@files.size {
     invariant @removed_files_of(old self, owner, number) and @keeps_shares(old self)
+    invariant @took_no_room(old self)
 
     if is_owned_by(@files[number], owner) { @remove(number) }
   }
@@ -291,6 +304,7 @@ pub fn Volume.remove_all(edit self, owner: Str) {
 // Writes the table blocks that have changed.
 pub fn Volume.flush(edit self) {
   claim @is_flushed() and @keeps_files(old self)
+  claim @store.free_blocks() == (old @store).free_blocks()
   claim every earlier: Volume {
     if (old self).gave_clean_blocks(earlier) { @gave_clean_blocks(earlier) }
   }
@@ -379,12 +393,15 @@ fn write_blocks(edit file: File, edit store: Store, edit links: Table, at: Size,
   claim file.contents(store.device) == overwritten((old file).contents(old store.device), at, bytes)
   claim only_wrote_to(file.blocks, store.device, old store.device)
   claim every block in file.blocks { (old file.blocks).has(block) or store.is_clean(block) }
+  claim store.free_blocks() + file.blocks.size == (old store).free_blocks() + old file.blocks.size
 
   end = at + bytes.size
   spec first = min(at, file.size) / block_size
   spec wanted = overwritten(file.contents(store.device), at, bytes)
   for index in min(at, file.size) / block_size..blocks_for(end) {
     invariant file.blocks.size == max(old file.blocks.size, index)
+    invariant store.free_blocks() + file.blocks.size
+      == (old store).free_blocks() + old file.blocks.size
     invariant (old file.blocks).is_prefix_of(file.blocks) and has_no_repeats(file.blocks)
     invariant every i, block in file.blocks {
       if first <= i < index {
@@ -427,9 +444,11 @@ fn cut_blocks(edit file: File, edit store: Store, edit links: Table, size: Size)
   claim relinks(old file.blocks, old links.image, file.blocks, links.image)
   claim store.keeps_tables(old store) and links.follows(old links)
   claim identical(store.device, old store.device) and file.blocks.is_prefix_of(old file.blocks)
+  claim store.free_blocks() + file.blocks.size == (old store).free_blocks() + old file.blocks.size
 
   kept = blocks_for(size)
   for done, block in file.blocks[kept..] {
+    invariant store.free_blocks() == (old store).free_blocks() + done
     invariant store.sizes().size == (old store).sizes().size
     invariant every b in 0..store.sizes().size {
       store.sizes()[b]

@@ -62,6 +62,41 @@ pub spec fn Volume.removed_files_of(self, before: Volume, owner: Str, end: Int) 
 
 pub spec fn Volume.keeps_shares(self, before: Volume) -> Bool { @shares.keeps_sizes(before.shares) }
 
+// How many blocks would still be free, if every learner filled their share.
+pub spec fn Volume.unshared_blocks(self) -> Int { @store.free_blocks() - @shares.left.blocks }
+
+// The same, for file numbers.
+pub spec fn Volume.unshared_files(self) -> Int { @unused_numbers.size - @shares.left.files }
+
+// Whether only this learner's usage has changed, and this much has come out of the unshared room
+// unless they have a share.
+pub spec fn Volume.charged(self, before: Volume, owner: Str, blocks: Int, files: Int) -> Bool {
+  @keeps_shares(before)
+    and (every other: Text {
+      other == owner or usage_in(@files, other) == usage_in(before.files, other)
+    })
+    and if before.shares.size_of(owner) is none {
+      @unshared_blocks() == before.unshared_blocks() - blocks
+        and @unshared_files() == before.unshared_files() - files
+    } else {
+      @unshared_blocks() == before.unshared_blocks()
+        and @unshared_files() == before.unshared_files()
+    }
+}
+
+// The same, for the blocks that a file has gained or lost.
+pub spec fn Volume.charged_for_edit(self, before: Volume, number: Int) -> Bool {
+  before.files.get(number) is some(some(was))
+    and @files.get(number) is some(some(file))
+    and was.blocks.size == was.size.ceil_div(block_size)
+    and file.blocks.size == file.size.ceil_div(block_size)
+    and @charged(before, was.owner, file.blocks.size - was.blocks.size, 0)
+}
+
+pub spec fn Volume.took_no_room(self, before: Volume) -> Bool {
+  @unshared_blocks() >= before.unshared_blocks() and @unshared_files() >= before.unshared_files()
+}
+
 // Whether each block that a file has gained holds that file's bytes, and otherwise only zeros.
 pub spec fn Volume.gave_clean_blocks(self, before: Volume) -> Bool {
   opaque
