@@ -249,6 +249,9 @@ pub fn FileSystem.erase(edit self, learner: Str) fails Problem {
     fail :not_on_roll
   }
 
+  // A learner who uses a file number has a file with some name.
+  proof catalog.has_a_name(@volume.files, learner)
+
   // There's just one flush, so that no block is written twice.
   @volume.remove_all(learner)
   @volume.end_share(learner)

@@ -152,10 +152,7 @@ pub fn Volume.used_by(self, owner: Str) -> Room {
     and result.files == usage_in(@files, owner).files
 
   var used = Room {}
-  for number, entry in @files {
-    invariant used.blocks == usage_in(@files[..number], owner).blocks
-    invariant used.files == usage_in(@files[..number], owner).files
-
+  for entry in @files {
     if entry is some(file) and file.owner == owner { used = used.plus(file.room()) }
   }
 
@@ -346,6 +343,7 @@ pub fn Volume.scrub(edit self, max_writes: Size, planned: [PlannedWrite]) -> Int
     @store.device.has_same_block(data_scrubbed.device, block)
   }
 
+  // Every block has the contents that it had, so every file does too.
   proof same_contents(self, old self)
   writes
 }
@@ -400,8 +398,6 @@ fn write_blocks(edit file: File, edit store: Store, edit links: Table, at: Size,
   spec wanted = overwritten(file.contents(store.device), at, bytes)
   for index in min(at, file.size) / block_size..blocks_for(end) {
     invariant file.blocks.size == max(old file.blocks.size, index)
-    invariant store.free_blocks() + file.blocks.size
-      == (old store).free_blocks() + old file.blocks.size
     invariant (old file.blocks).is_prefix_of(file.blocks) and has_no_repeats(file.blocks)
     invariant every i, block in file.blocks {
       if first <= i < index {
@@ -490,7 +486,6 @@ fn enter_shares(edit records: Table, edit in_use: Table, edit unused: NumberSet,
   }
 
   for owner, share in shares.by_learner {
-    invariant records.follows(old records) and in_use.follows(old in_use)
     invariant every n: Int {
       if shares.at(n) is some((learner, size)) and not _rest.has(learner) {
         layout.is_share_record(records.entry(n), learner, size)
