@@ -106,6 +106,8 @@ pub fn decode_record(bytes: [u8]) -> Record? {
 }
 
 pub fn encode_share(owner: Str, size: Room) -> [u8; record_size] {
+  require owner.size <= max_learner_size
+  require size.blocks <= u32.max_value(), size.files <= u32.max_value()
   claim is_share_record(result, owner, size)
 
   marked = (share_mark << 32) + u32(size.blocks)
