@@ -21,6 +21,8 @@ None.
 11. Once I'm erased, nothing of mine is on the device, not even my name, and everyone else's files
     and shares are as they were.
 12. While anyone has a share, the audit has room.
+13. If I save a file just as it is, nothing is written to the device.
+14. If I save a file with one letter replaced by another, just one block is written.
 
 ## Other rules
 - Names of learners and files are compared byte for byte, so "Ann" and "ann" are two learners. A
@@ -29,6 +31,12 @@ None.
 - `rename` never replaces another file.
 - A read stops at the file's end, and a write of no bytes changes nothing, even past the end.
 - Zeros take space too, in a share or in the common room.
+- Rules 1 and 3 outrank skipping a block that hasn't changed. A block is wiped if the zeros that it
+  gains lie over remnants, but not if its remnants all come after them. A new block of zeros is
+  wiped if every free block has remnants, whoever left them. Each wipe is one scrubbing write.
+- Text that's put back after it was cut off or removed is a change, and is written, even if its
+  remnants are still in the same place.
+- A block that isn't written keeps the remnants at its end, until idle time or sign-out.
 - A share of 0 and 0 is still a share. It takes a file number, and its learner can save nothing.
 - Giving a share doesn't scrub the device. Erasing scrubs everyone's remnants.
 - Erasing a name that couldn't sign in is refused as not on the roll. So is erasing a learner with
@@ -39,6 +47,7 @@ None.
   name, so it outlasts a remove, and doesn't follow a rename.
 - A size of 0 cancels a plan, so an empty save can't be planned. A new file that's written in pieces
   has to be planned after its first save, or idle time scrubs blocks that the rest will overwrite.
+- A plan doesn't say which blocks will change, so idle time skips all that the write might reach.
 - A plan holds no space and no file number, and a new file can be planned with no number free.
 - While a plan changes how many blocks a file has, idle time leaves all the old links for later.
 - A plan for less than a file's size is taken to be a save that shortens it, so idle time leaves
