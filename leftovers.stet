@@ -358,7 +358,8 @@ pub fn FileSystem.read(self, name: Str, at: Size = 0, count: Size? = none) -> Li
   @volume.read(number, at, count else @volume.file(number).size)
 }
 
-// Creates a file, or replaces its contents. The blocks that it already has are written over.
+// Creates a file, or replaces its contents. It keeps the blocks that it has, and only writes those
+// that change.
 pub fn FileSystem.save(edit self, name: Str, bytes: [u8]) fails Problem {
   spec before = old self
 

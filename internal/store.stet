@@ -103,7 +103,7 @@ pub fn Store.allocate(edit self, at: Offset, bytes: [u8]) -> Size {
 
   // Data has to be written anyway, so it goes over remnants, which saves scrubbing them. Zeros
   // needn't be written at all, if they go in a blank block.
-  found = if bytes.is_empty() {
+  found = if is_zeros(bytes) {
     @blank.lowest() else @freed.lowest()
   } else {
     @freed.lowest() else @blank.lowest()
@@ -114,7 +114,8 @@ pub fn Store.allocate(edit self, at: Offset, bytes: [u8]) -> Size {
   block
 }
 
-// Puts `bytes` in a block at `at`. If its contents end before that, the gap reads as zeros.
+// Puts `bytes` in a block at `at`. If its contents end before that, the gap reads as zeros. The
+// block is only written if that changes it, or if it has remnants that can't wait.
 pub fn Store.write(edit self, block: Size, at: Offset, bytes: [u8]) {
   require @first_block <= block < @fills.size, 0 < at + bytes.size <= block_size
   spec old_size = (old self).sizes()[block]
@@ -137,23 +138,36 @@ pub fn Store.write(edit self, block: Size, at: Offset, bytes: [u8]) {
   fill = @fills[block]
   end = at + bytes.size
   used = max(Int(fill.used), end)
-  var written = Int(fill.written)
-  if at == 0 and end == used {
+  if not would_change(@contents(block), at, bytes) {
+    if @needs_wiping(block, used) { @scrub(block) }
+  } else if at == 0 and end == used {
     @device.write(block, bytes)
-    written = nonzero_size(bytes)
-  } else if not bytes.is_empty() or fill.has_remnants() {
+    @fills[block].written = u16(nonzero_size(bytes))
+  } else {
     var merged = [u8(0); block_size]
     merged[..fill.used].copy_from(@contents(block))
     merged[at..end].copy_from(bytes)
     @device.write(block, merged[..used])
-    written = nonzero_size(merged[..used])
-    if bytes.is_empty() { @scrub_writes += 1 }
+    @fills[block].written = u16(nonzero_size(merged[..used]))
   }
 
-  @fills[block] = Fill { used: u16(used), written: u16(written) }
+  @fills[block].used = u16(used)
   @blank.remove(block)
   @freed.remove(block)
-  @ends.remove(block)
+  if not @fills[block].has_remnants() { @ends.remove(block) }
+}
+
+// Whether `bytes` differ from the contents at `at`. All that's past their end counts as zeros.
+fn would_change(contents: [u8], at: Offset, bytes: [u8]) -> Bool {
+  replaced = contents[min(at, contents.size)..].first_items(bytes.size)
+  bytes[..replaced.size] != replaced or not is_zeros(bytes[replaced.size..])
+}
+
+// Whether a block has to be wiped before zeros extend its contents to `size`. Remnants under those
+// zeros would be read in their place, and any in a free block may be another learner's.
+fn Store.needs_wiping(self, block: Size, size: Offset) -> Bool {
+  fill = @fills[block]
+  fill.has_remnants() and (fill.used == 0 or not is_zeros(@device.read(block)[fill.used..size]))
 }
 
 // Deletes all but the first `size` bytes of a block's contents, and frees it if that leaves none.
@@ -262,6 +276,8 @@ pub fn nonzero_size(bytes: [u8]) -> Size {
   while size > 0 and bytes[size - 1] == 0 { size -= 1 }
   size
 }
+
+fn is_zeros(bytes: [u8]) -> Bool { nonzero_size(bytes) == 0 }
 
 // The claims above are written in these terms.
 
