@@ -23,8 +23,17 @@ type Task = give_share(Learner, u8, u8) | erase(Learner)
 
 fn small_share(blocks: u8, files: u8) -> Room { Room { blocks: blocks % 12, files: files % 4 } }
 
+// What an editor does to a file's text before it saves it again.
+type Revision =
+  | untouched
+  | letter_at(Length)
+  | zero_at(Length)
+  | sized(Length)
+  | zeros_added(Length)
+
 type Step =
   | save(Name, Length)
+  | save_again(Name, Revision)
   | write(Name, Length, Length)
   | append(Name, Length)
   | resize(Name, Length)
@@ -60,6 +69,25 @@ type Model {
 
 fn Model.get(self, name: Name) -> List<u8> {
   @files.get((@learner, name)) else fail Problem.not_found
+}
+
+fn Model.revised(self, name: Name, revision: Revision, number: Int) -> List<u8> {
+  var text = @get(name)
+  match revision {
+    :untouched => {}
+    :letter_at(at) | :zero_at(at) => {
+      text.grow_to(at.bytes() + 1, 0)
+      text[at.bytes()] = if revision is :zero_at(_) {
+        0
+      } else {
+        writing_of(@learner, number, 2)[0]
+      }
+    }
+    :sized(size) => text = List.filled_by(size.bytes(), at => text.get(at) else 0)
+    :zeros_added(count) => text.grow_by(count.bytes(), 0)
+  }
+
+  text
 }
 
 fn Model.used_by(self, learner: Learner) -> Room {
@@ -123,6 +151,7 @@ fn Model.put(edit self, name: Name, take bytes: List<u8>) {
 fn Model.take_step(edit self, step: Step, number: Int) {
   match step {
     :save(name, size) => @put(name, writing_of(@learner, number, size.bytes()))
+    :save_again(name, revision) => @put(name, @revised(name, revision, number))
     :append(name, size) => @put(name, @get(name) + writing_of(@learner, number, size.bytes()))
     :write(name, at, size) => {
       var bytes = @get(name)
@@ -207,6 +236,7 @@ fn take_step(edit fs: FileSystem, model: Model, step: Step, number: Int) {
   learner = model.learner
   match step {
     :save(name, size) => fs.save(name.name, writing_of(learner, number, size.bytes()))
+    :save_again(name, revision) => fs.save(name.name, model.revised(name, revision, number))
     :append(name, size) => fs.append(name.name, writing_of(learner, number, size.bytes()))
     :write(name, at, size) =>
       fs.write(name.name, at.bytes(), writing_of(learner, number, size.bytes()))
@@ -341,16 +371,81 @@ fn check_rules(fs: FileSystem, model: Model) {
   }
 }
 
+// The file whose contents a step sets, if there is one.
+fn Step.edits(self) -> Name? {
+  match self {
+    :save(name, _) | :save_again(name, _) | :planned_save(name, _) => name
+    :write(name, _, _) | :append(name, _) | :resize(name, _) => name
+    else => none
+  }
+}
+
+// A block has changed if a byte that the file now has there differs from the one that it had, with
+// zeros for every position past its old end.
+fn has_changed(was: [u8], text: [u8], index: Int) -> Bool {
+  for at in index * block_size..min((index + 1) * block_size, text.size) {
+    if text[at] != (was.get(at) else 0) { return true }
+  }
+
+  false
+}
+
+// An edit writes the blocks that have changed, those that it has to wipe, and the tables' blocks
+// whose entries it sets. `was` is none for a new file.
+fn check_writes(before: FileSystem, fs: FileSystem, was: List<u8>?, model: Model, name: Name) {
+  text = model.get(name)
+  old_text = was else []
+  had = old_text.size.ceil_div(block_size)
+  files = Catalog.read(fs.device()).files.filter_map(entry => entry)
+  file = files.first_where(it => it.owner == model.learner.name and it.name == name.name)
+    else panic("the file is on the device")
+
+  var changed = 0, wiped = 0, new_zeros = 0, link_blocks = Set<Int>()
+  for index, block in file.blocks {
+    start = index * block_size
+    if has_changed(old_text, text, index) {
+      changed += 1
+    } else if index >= had {
+      new_zeros += 1
+    } else if before.device().read(block).starts_with(text[start..].first_items(block_size)) {
+      expect fs.device().read(block) == before.device().read(block)
+    } else {
+      wiped += 1
+    }
+
+    if index >= max(had, 1) {
+      link_blocks.add(Int(file.blocks[index - 1]) * 4 / block_size)
+    }
+  }
+
+  // A new block of zeros is only wiped once the blank blocks have run out.
+  used = Catalog.read(before.device()).used
+  blank =
+    used[used.size - model.capacity..].count(size => size == 0) - before.remnants().freed_blocks
+  wiped += max(new_zeros - blank, 0)
+
+  // A new file has a bit, a slot and a record, and a record has its file's size.
+  entries = if was is none { 3 } else if text.size != old_text.size { 1 } else { 0 }
+  expect fs.scrub_writes() == before.scrub_writes() + wiped
+  expect fs.device().writes == before.device().writes + changed + wiped + entries + link_blocks.size
+}
+
 fn refusal(attempt: fn() fails Problem) -> Problem? {
   attempt() catch problem { return problem }
   none
 }
 
 fn compare_step(edit fs: FileSystem, edit model: Model, step: Step, number: Int) {
-  writes = fs.device().writes
+  before = copy fs
+  files_before = copy model.files
   refused = refusal(() => take_step(edit fs, model, step, number))
   expect refused == refusal(() => model.take_step(step, number))
-  if refused is not none { expect fs.device().writes == writes }
+  if refused is not none {
+    expect fs.device().writes == before.device().writes
+  } else if step.edits() is some(name) {
+    check_writes(before, fs, files_before.get((model.learner, name)), model, name)
+  }
+
   if step is :after_sign_out(task) | :after_restart(task) {
     compare_task(edit fs, edit model, task)
   }
@@ -413,6 +508,27 @@ fn lesson_with_shares(seed: u32) -> List<Step> {
   steps
 }
 
+// A long lesson where an editor often saves a file again, with little or nothing changed.
+fn lesson_with_an_editor(seed: u32) -> List<Step> {
+  var rng = random.new(~seed), steps = List<Step>()
+  for step in long_lesson(seed) {
+    steps.push(step)
+    name = step.edits() else continue
+    length = random_length(edit rng)
+    revision: Revision = match rng.below(5) {
+      0 => :untouched
+      1 => :letter_at(length)
+      2 => :zero_at(length)
+      3 => :sized(length)
+      else => :zeros_added(length)
+    }
+
+    steps.push(:save_again(name, revision))
+  }
+
+  steps
+}
+
 test "any steps keep the rules" (steps: List<Step>) { compare(steps, 22, 5) }
 
 test "a long lesson on a small device keeps the rules" (seed: u32) {
@@ -423,6 +539,11 @@ test "a long lesson on a small device keeps the rules" (seed: u32) {
 test "a long lesson with shares keeps the rules" (seed: u32) {
   set_time_limit(120s)
   compare(lesson_with_shares(seed), 22, 8)
+}
+
+test "a long lesson with an editor keeps the rules" (seed: u32) {
+  set_time_limit(120s)
+  compare(lesson_with_an_editor(seed), 22, 5)
 }
 
 // With this many files, the data starts at block 248, and a block of links ends at 256.
