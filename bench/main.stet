@@ -18,6 +18,7 @@ fn one_large_file(edit fs: FileSystem) {
   text = List.filled(large_size, u8('x'))
   fs.sign_in("ann")
   timed("save 900 MiB", () => fs.save("large", text))
+  timed("save it again", () => fs.save("large", text))
   timed("read it", () => if fs.read("large") != text { panic("it should read back") })
   timed("remove it", () => fs.remove("large"))
   timed("sign out", () => { fs.sign_out() })
@@ -25,12 +26,14 @@ fn one_large_file(edit fs: FileSystem) {
 
 // Thirty learners take 3,000 turns. Returns how many blocks their deletions freed.
 fn lessons(edit fs: FileSystem) -> Int {
-  text = List.filled(64 * block_size, u8('y'))
+  // Each edit starts at another letter, so that a save seldom has a block that it can skip.
+  letters = List.filled_by(64 * block_size + 255, at => u8(1 + at % 255))
   var rng = random.new(1), freed = 0
   for turn in 0..3000 {
     fs.sign_in("learner {turn % 30}")
     for step in 0..300 {
       name = "file {rng.below(200)}"
+      text = letters[(turn + step) % 255..].first_items(64 * block_size)
       free_before = fs.free_blocks()
       size = fs.size(name) catch :not_found { 0 }
       match if size == 0 { 0 } else { rng.below(8) } {

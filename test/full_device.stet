@@ -21,8 +21,16 @@ fn main() {
     fs.save(if n % 2 == 0 { "keep {n}" } else { "SECRET {n}" }, text)
   }
 
-  fs.save("SECRET and large", "SECRET..".repeat(fs.free_blocks() * block_size / 8))
+  var large = "SECRET..".repeat(fs.free_blocks() * block_size / 8).into_bytes()
+  fs.save("SECRET and large", large)
   check(fs.free_blocks() == 0, "the device is full")
+
+  writes = fs.device().writes
+  fs.save("SECRET and large", large)
+  check(fs.device().writes == writes, "saving a file as it is takes no write")
+  large[large.size - 1] = '!'
+  fs.save("SECRET and large", large)
+  check(fs.device().writes == writes + 1, "replacing a letter takes one")
 
   for name in fs.list() {
     if name.starts_with("keep") { fs.resize(name, 4) } else { fs.remove(name) }
@@ -45,4 +53,11 @@ fn main() {
   fs.sign_in("ann")
   check(fs.list().size == file_count / 2, "the other files are still there")
   for name in fs.list() { check(fs.read(name) == "kept".bytes, "they read back") }
+
+  blank = List.filled(fs.free_blocks() * block_size, u8(0))
+  writes_before = fs.device().writes
+  fs.save("blank", blank)
+  tables = 3 + fs.device().block_count() * 4 / block_size
+  check(fs.device().writes - writes_before <= tables, "zeros only take writes to the tables")
+  check(fs.free_blocks() == 0 and fs.read("blank") == blank, "zeros fill the device")
 }
