@@ -124,7 +124,7 @@ pub fn Store.write(edit self, block: Size, at: Offset, bytes: [u8]) {
   claim @sizes() == (old self).sizes().with_item_at(block, max(old_size, at + bytes.size))
   claim @only_wrote(old self, block)
   claim @free_blocks() == (old self).free_blocks() - if old_size == 0 { 1 } else { 0 }
-  claim every offset in 0..block_size {
+  claim every offset in 0..max(old_size, at + bytes.size) {
     @device.byte(block, offset)
       == if at <= offset < at + bytes.size {
         bytes[offset - at]
@@ -134,6 +134,9 @@ pub fn Store.write(edit self, block: Size, at: Offset, bytes: [u8]) {
         0
       }
   }
+
+  // Only a block that was in use, and that isn't written, can keep remnants after its contents.
+  claim @is_clean(block) or (old_size > 0 and identical(@device, old @device))
 
   fill = @fills[block]
   end = at + bytes.size
@@ -159,6 +162,8 @@ pub fn Store.write(edit self, block: Size, at: Offset, bytes: [u8]) {
 
 // Whether `bytes` differ from the contents at `at`. All that's past their end counts as zeros.
 fn would_change(contents: [u8], at: Offset, bytes: [u8]) -> Bool {
+  claim result == any i in 0..bytes.size { bytes[i] != (contents.get(at + i) else 0) }
+
   replaced = contents[min(at, contents.size)..].first_items(bytes.size)
   bytes[..replaced.size] != replaced or not is_zeros(bytes[replaced.size..])
 }

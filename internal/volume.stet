@@ -401,7 +401,7 @@ fn write_blocks(edit file: File, edit store: Store, edit links: Table, at: Size,
     invariant (old file.blocks).is_prefix_of(file.blocks) and has_no_repeats(file.blocks)
     invariant every i, block in file.blocks {
       if first <= i < index {
-        every o in 0..block_size {
+        every o in 0..(if i < old file.blocks.size { store.sizes()[block] } else { block_size }) {
           store.device.byte(block, o) == (wanted.get(i * block_size + o) else 0)
         }
       } else {
