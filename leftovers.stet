@@ -10,7 +10,7 @@ import ./internal/catalog { Catalog, has_unique_names, number_of, usage_in }
 import ./internal/layout { Layout, blocks_for }
 import ./internal/room
 import ./internal/shares { Share, Shares }
-import ./internal/volume { PlannedWrite, Volume, overwritten, part_of, resized }
+import ./internal/volume { PlannedWrite, Volume, changed_blocks, overwritten, part_of, resized }
 
 // The longest names that the device's format has room for, in bytes.
 pub const max_name_size = layout.max_name_size
@@ -370,6 +370,11 @@ pub fn FileSystem.save(edit self, name: Str, bytes: [u8]) fails Problem {
       and (before.file(name) is not none or before.files_left() > 0))
   claim if succeeds { @file(name) == bytes and @only_changed(before, [name]) }
 
+  // If the file keeps its size, the blocks that change are all that's written.
+  claim if succeeds and before.file(name) is some(text) and bytes.size == text.size {
+    @device().writes == before.device().writes + changed_blocks(text, bytes)
+  }
+
   existing = @look_up(name)
   check_name(name)
   if existing is none { @check_free_file() }
@@ -398,6 +403,11 @@ pub fn FileSystem.write(edit self, name: Str, at: Size, bytes: [u8]) fails Probl
   }
 
   claim @only_changed(before, [name])
+
+  // If the file keeps its size, the blocks that change are all that's written.
+  claim if before.file(name) is some(text) and 0 < bytes.size <= text.size - at {
+    @device().writes == before.device().writes + changed_blocks(text, overwritten(text, at, bytes))
+  }
 
   number = @find(name)
   if bytes.is_empty() { return }

@@ -2,6 +2,7 @@
 // shows that each returns true, whatever the file system held before.
 
 import ./device { Device }
+import ./internal/volume
 import ./leftovers { FileSystem }
 
 pub fn resizing_reveals_zeros(edit fs: FileSystem, name: Str, size: Size) -> Bool {
@@ -18,6 +19,35 @@ pub fn a_gap_reads_as_zeros(edit fs: FileSystem, name: Str, gap: Size, byte: u8)
   old_size = fs.size(name)
   fs.write(name, old_size + gap, [byte])
   is_zeros(fs.read(name, old_size, gap), gap)
+}
+
+pub fn saving_a_file_as_it_is_writes_nothing(edit fs: FileSystem, name: Str) -> Bool {
+  claim if succeeds { result }
+
+  text = fs.read(name)
+  writes = fs.device().writes
+  fs.save(name, text)
+  proof volume.none_changed(text)
+  fs.device().writes == writes
+}
+
+pub fn replacing_a_letter_writes_one_block(
+  edit fs: FileSystem,
+  name: Str,
+  at: Size,
+  letter: u8,
+) -> Bool {
+  claim if succeeds and (old fs).file(name) is some(was) and at < was.size and was[at] != letter {
+    result
+  }
+
+  var text = fs.read(name)
+  if at >= text.size or text[at] == letter { return false }
+  proof volume.one_changed(text, at, letter)
+  text[at] = letter
+  writes = fs.device().writes
+  fs.save(name, text)
+  fs.device().writes == writes + 1
 }
 
 pub fn writing_outlasts_scrubbing(

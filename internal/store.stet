@@ -138,6 +138,12 @@ pub fn Store.write(edit self, block: Size, at: Offset, bytes: [u8]) {
   // Only a block that was in use, and that isn't written, can keep remnants after its contents.
   claim @is_clean(block) or (old_size > 0 and identical(@device, old @device))
 
+  // Unless its contents grow, it's written just when they change.
+  claim if at + bytes.size <= old_size {
+    is_changed = any i in 0..bytes.size { bytes[i] != (old @device).byte(block, at + i) }
+    @device.writes == old @device.writes + if is_changed { 1 } else { 0 }
+  }
+
   fill = @fills[block]
   end = at + bytes.size
   used = max(Int(fill.used), end)

@@ -55,6 +55,7 @@ pub fn Table.set(edit self, entry: Size, bytes: [u8]) {
   require bytes.size == @entry_size
   claim @entry(entry) == bytes and @only_changed(old self, entry)
   claim identical(@stale, old @stale)
+  claim if (old self).entry(entry) == bytes { identical(self, old self) }
 
   if @get(entry) == bytes { return }
   spec before = @image
@@ -113,9 +114,13 @@ pub fn Table.flush(edit self, edit store: Store) {
   claim @keeps_entries(old self) and @tracks(store.device) and @is_flushed()
   claim @only_wrote_here(store, old store)
   claim if (old self).is_scrubbed() { @is_scrubbed() }
+  claim if (old self).is_flushed() { store.device.writes == old store.device.writes }
 
   while @changed.lowest() is some(block) {
     invariant @keeps_entries(old self) and @tracks(store.device)
+    invariant if (old self).is_flushed() {
+      @is_flushed() and store.device.writes == old store.device.writes
+    }
 
     store.write_table(@first_block + block, @image.chunk(block, block_size))
     @note_written(block)

@@ -207,11 +207,25 @@ pub fn Volume.write(edit self, number: Size, at: Size, bytes: [u8]) {
     if (old self).gave_no_blocks(earlier) { @gave_clean_blocks(earlier) }
   }
 
+  // Unless the file grows, this writes just the blocks that change, and leaves nothing to flush.
+  claim if at + bytes.size <= (old self).contents(number).size and (old self).is_flushed() {
+    changed = changed_blocks((old self).contents(number), @contents(number))
+    @store.device.writes == old @store.device.writes + changed and @is_flushed()
+  }
+
   edit file = existing(edit @files, number)
+  proof none_changed(file.contents(@store.device))
   if bytes.is_empty() and at <= file.size { return }
   held = file.blocks.size
   write_blocks(edit file, edit @store, edit @links, at, bytes)
   @shares.charge(file.owner, blocks: file.blocks.size - held, files: 0)
+  prove if at + bytes.size <= (old self).contents(number).size {
+    @records.entry(number) == file.record()
+  } by {
+    first_block = file.blocks.first() else 0
+    layout.same_record(@records.entry(number), file.record(), file.size, first_block, file.owner)
+  }
+
   @records.set(number, file.record())
   proof change_file(old self, number, file, @store, @links)
 }
@@ -221,6 +235,7 @@ pub fn Volume.truncate(edit self, number: Size, size: Size) {
   claim @contents(number) == part_of((old self).contents(number), 0, size)
   claim @only_edited(old self, number) and @gave_no_blocks(old self)
   claim @charged_for_edit(old self, number)
+  claim if size >= (old self).contents(number).size { identical(self, old self) }
 
   edit file = existing(edit @files, number)
   if size >= file.size { return }
@@ -302,6 +317,7 @@ pub fn Volume.remove_all(edit self, owner: Str) {
 pub fn Volume.flush(edit self) {
   claim @is_flushed() and @keeps_files(old self)
   claim @store.free_blocks() == (old @store).free_blocks()
+  claim if (old self).is_flushed() { @store.device.writes == old @store.device.writes }
   claim every earlier: Volume {
     if (old self).gave_clean_blocks(earlier) { @gave_clean_blocks(earlier) }
   }
@@ -392,10 +408,17 @@ fn write_blocks(edit file: File, edit store: Store, edit links: Table, at: Size,
   claim only_wrote_to(file.blocks, store.device, old store.device)
   claim every block in file.blocks { (old file.blocks).has(block) or store.is_clean(block) }
   claim store.free_blocks() + file.blocks.size == (old store).free_blocks() + old file.blocks.size
+  claim if at + bytes.size <= old file.size {
+    changed = changed_blocks((old file).contents(old store.device), file.contents(store.device))
+    store.device.writes == old store.device.writes + changed
+      and identical(file, old file)
+      and identical(links, old links)
+  }
 
   end = at + bytes.size
   spec first = min(at, file.size) / block_size
-  spec wanted = overwritten(file.contents(store.device), at, bytes)
+  spec was = file.contents(store.device)
+  spec wanted = overwritten(was, at, bytes)
   for index in min(at, file.size) / block_size..blocks_for(end) {
     invariant file.blocks.size == max(old file.blocks.size, index)
     invariant (old file.blocks).is_prefix_of(file.blocks) and has_no_repeats(file.blocks)
@@ -415,17 +438,36 @@ fn write_blocks(edit file: File, edit store: Store, edit links: Table, at: Size,
         and store.sizes()[block] == min(size - i * block_size, block_size)
     }
 
+    invariant if end <= file.size {
+      store.device.writes == old store.device.writes + changed_between(was, wanted, first, index)
+        and identical(file, old file)
+        and identical(links, old links)
+    }
+
     // A block that's wholly in the gap gets no bytes, at the offset of its end.
     start = index * block_size
     offset = (at - start).clamp(0, block_size)
     part = bytes[max(start - at, 0)..(start + block_size - at).clamp(0, bytes.size)]
     if index < file.blocks.size {
+      prove if end <= file.size {
+        has_changed(was, wanted, index)
+          == any i in 0..part.size { part[i] != store.device.byte(file.blocks[index], offset + i) }
+      } by {
+        changed_by_write(was, at, bytes, index, offset, part)
+      }
+
       store.write(file.blocks[index], offset, part)
     } else {
       block = u32(store.allocate(offset, part))
       if file.blocks.last() is some(previous) { set_link(edit links, previous, block) }
       file.blocks.push(block)
     }
+  }
+
+  prove if end <= file.size {
+    changed_blocks(was, wanted) == changed_between(was, wanted, first, blocks_for(end))
+  } by {
+    only_changed_between(was, wanted, first, blocks_for(end))
   }
 
   file.size = max(file.size, end)

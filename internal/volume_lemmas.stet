@@ -66,3 +66,55 @@ proof fn same_clean_blocks(volume: Volume, before: Volume) {
     if before.gave_clean_blocks(earlier) { volume.gave_clean_blocks(earlier) }
   }
 }
+
+pub proof fn none_changed(text: [u8]) {
+  claim changed_blocks(text, text) == 0
+
+  only_changed_between(text, text, 0, 0)
+}
+
+pub proof fn one_changed(was: [u8], at: Size, byte: u8) {
+  spec text = was.with_item_at(at, byte)
+
+  require at < was.size, was[at] != byte
+
+  claim changed_blocks(was, text) == 1
+
+  only_changed_between(was, text, at / block_size, at / block_size + 1)
+  prove has_changed(was, text, at / block_size)
+}
+
+proof fn only_changed_between(was: [u8], text: [u8], first: Int, end: Int) {
+  spec count = text.size.ceil_div(block_size)
+
+  require was.size == text.size, 0 <= first <= end <= count
+  require every at in 0..text.size { first <= at / block_size < end or text[at] == was[at] }
+
+  claim changed_blocks(was, text) == changed_between(was, text, first, end)
+
+  prove every index: Int { first <= index < end or not has_changed(was, text, index) }
+  prove range_list(0, count)
+    == range_list(0, first) + range_list(first, end) + range_list(end, count)
+  prove changed_between(was, text, 0, first) == 0 and changed_between(was, text, end, count) == 0
+}
+
+// A write inside a file changes a block just if the part that goes there differs from what it had.
+proof fn changed_by_write(was: [u8], at: Size, bytes: [u8], index: Size, offset: Size, part: [u8]) {
+  spec start = index * block_size
+  spec text = overwritten(was, at, bytes)
+
+  require at + bytes.size <= was.size,
+    at / block_size <= index < (at + bytes.size).ceil_div(block_size)
+  require offset == max(at - start, 0)
+  require part == bytes[max(start - at, 0)..min(start + block_size - at, bytes.size)]
+
+  claim has_changed(was, text, index)
+    == any i in 0..part.size { part[i] != was[start + offset + i] }
+
+  prove every i in 0..part.size { text[start + offset + i] == part[i] }
+  prove every p in 0..text.size {
+    if p / block_size == index and text[p] != was[p] {
+      0 <= p - start - offset < part.size and part[p - start - offset] == text[p]
+    }
+  }
+}

@@ -22,6 +22,24 @@ pub spec fn overwritten(text: [u8], at: Size, bytes: [u8]) -> [u8] {
   resized(text, at) + bytes + text[min(at + bytes.size, text.size)..]
 }
 
+// How many of a text's blocks differ from what the file had.
+pub spec fn changed_blocks(was: [u8], text: [u8]) -> Int {
+  opaque
+  changed_between(was, text, 0, text.size.ceil_div(block_size))
+}
+
+spec fn changed_between(was: [u8], text: [u8], first: Int, end: Int) -> Int {
+  range_list(first, end).count(index => has_changed(was, text, index))
+}
+
+// Every position past the file's old end counts as a zero.
+spec fn has_changed(was: [u8], text: [u8], index: Int) -> Bool {
+  opaque
+  any at in 0..text.size {
+    at / block_size == index and text[at] != (was.get(at) else 0)
+  }
+}
+
 pub spec fn Volume.is_named(self, number: Int, owner: Str, name: Str) -> Bool {
   @files.get(number) is some(entry) and catalog.is_named(entry, owner, name)
 }
