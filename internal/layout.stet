@@ -179,10 +179,6 @@ pub spec fn is_share_record(bytes: [u8], owner: [u8], size: Room) -> Bool {
 pub proof fn same_record(a: [u8], b: [u8], size: Int, first_block: Int, owner: [u8]) {
   require is_record(a, size, first_block, owner), is_record(b, size, first_block, owner)
   claim a == b
-
-  little_endian_same(a[..8], b[..8])
-  little_endian_same(a[8..12], b[8..12])
-  prove a[12..] == b[12..]
 }
 
 pub proof fn same_bits(a: [u8], b: [u8]) {

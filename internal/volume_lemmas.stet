@@ -67,11 +67,7 @@ proof fn same_clean_blocks(volume: Volume, before: Volume) {
   }
 }
 
-pub proof fn none_changed(text: [u8]) {
-  claim changed_blocks(text, text) == 0
-
-  only_changed_between(text, text, 0, 0)
-}
+pub proof fn none_changed(text: [u8]) { claim changed_blocks(text, text) == 0 }
 
 pub proof fn one_changed(was: [u8], at: Size, byte: u8) {
   spec text = was.with_item_at(at, byte)
@@ -81,7 +77,6 @@ pub proof fn one_changed(was: [u8], at: Size, byte: u8) {
   claim changed_blocks(was, text) == 1
 
   only_changed_between(was, text, at / block_size, at / block_size + 1)
-  prove has_changed(was, text, at / block_size)
 }
 
 proof fn only_changed_between(was: [u8], text: [u8], first: Int, end: Int) {
@@ -92,9 +87,6 @@ proof fn only_changed_between(was: [u8], text: [u8], first: Int, end: Int) {
 
   claim changed_blocks(was, text) == changed_between(was, text, first, end)
 
-  prove every index: Int { first <= index < end or not has_changed(was, text, index) }
-  prove range_list(0, count)
-    == range_list(0, first) + range_list(first, end) + range_list(end, count)
   prove changed_between(was, text, 0, first) == 0 and changed_between(was, text, end, count) == 0
 }
 
@@ -110,11 +102,4 @@ proof fn changed_by_write(was: [u8], at: Size, bytes: [u8], index: Size, offset:
 
   claim has_changed(was, text, index)
     == any i in 0..part.size { part[i] != was[start + offset + i] }
-
-  prove every i in 0..part.size { text[start + offset + i] == part[i] }
-  prove every p in 0..text.size {
-    if p / block_size == index and text[p] != was[p] {
-      0 <= p - start - offset < part.size and part[p - start - offset] == text[p]
-    }
-  }
 }
