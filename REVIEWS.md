@@ -45,3 +45,53 @@ README.md or NOTES.md names each of these gaps, and I saw each one.
    The last ticket asks for this, but it matters to a program that stores a copy after each save.
 4. **A damaged raw image can still show one learner another's writing.** With one bit changed, Bo's
    "sums" read as Ann's deleted letter. An earlier ticket accepted that for raw images.
+
+## 2027-01-07, a second review, at 2abfc60
+I found no new bug, but one promise says too much (item 5 below). The code hasn't changed since the
+review above, so its bug and its four questions are still open.
+
+### What I tried
+I looked where that review didn't, from separate programs that import the package.
+- 1,200 devices that four earlier versions stored in the middle of a turn. Each mounted, read the
+  same, took no write to save again, and signed out to the same bytes as in its own version.
+- 125,000 turns with up to four plans, each with and without idle time, on devices of under 240
+  blocks. They had zeros, writes in pieces, resizes, shares and restarts. Idle time never cost a
+  write, so I found no second way to get the bug above.
+- A file of over 4 GiB: writing across that mark, cutting, extending, a sealed copy, a share, the
+  audit and erasing. The answers were right, and 100,000 small edits of it took under 10 ms.
+- Every Unicode character in learners' and files' names, through a restart, the roll and erasing.
+- `stet add`, README.md's first example, and a user's own test and release. Nine ways of reaching
+  private state or changing the device from outside were all refused by the compiler.
+- Calling `idle(1)` until it's done. That grows with about the square of the number of files if
+  they've been cut short or have plans, but is still quick: 0.8 s for 400,000 files that were cut
+  short, and 1.2 s for 8,000 plans.
+
+### For the owner to decide
+I saw each of these. README.md or NOTES.md names the gaps behind 6 to 10.
+
+5. **"Replacing one letter writes one block" is only true of one byte.** In an essay of 20,000
+   bytes that begins "Jose", changing that to "José" takes 21 writes, since "é" has two bytes and
+   moves the rest. Changing the Cyrillic "а" at byte 1,023 to "я" takes 2. Both follow the ticket's
+   rule for a changed block, but not its "must hold", which is rule 14 in NOTES.md and is called
+   proved in README.md. Should they say "byte"?
+6. **Formatting doesn't wipe a device.** Annabel saves a letter and signs out, and the device is
+   formatted again. The roll is empty, but a sealed copy made then has her name and her letter.
+   Setting byte 1,024 of the image to 1 brings the file back. A teacher who formats a computer to
+   pass it on has to sign out too. Should formatting scrub?
+7. **Names that look the same can be two learners.** Give "José" a share of 1 block, and sign in
+   with the accent typed as a separate character. That learner gets the common room's 29 blocks,
+   and the roll shows "José" twice. Erasing the first succeeds and leaves the second's writing.
+   Should README.md tell programs to put names in one form?
+8. **A plan keeps a removed file from idle time.** Save "letter", plan 20 bytes for it, and remove
+   it. `idle(99)` makes no write, and its name and text are still on the device. An editor that
+   plans each save would leave a deleted file there until sign-out. Should removing end the plan?
+9. **One bad bit in the tables can defeat a rescue.** On a device of 40 blocks with three learners'
+   files, I changed each of the 65,536 bits before the contents. `mount` refused 16,854 of those
+   images, which leaves only searching for the text, though no file's contents were touched. In 258
+   others a file was missing or wrong, with no warning.
+10. **Learners can keep the audit from running,** if nobody has a share. Once Ann has 31 of the 32
+    blocks, the audit is refused, and so is the share of 0 and 0 that would keep room for it.
+11. **The size of a deleted file can show after sign-out,** though rule 9 says "no trace". Save a
+    letter and then "sums", remove the letter and sign out. The sums are in block 13 if the letter
+    had 5,000 bytes, in block 17 if it had 9,000, and in block 8 if there was none. No name or
+    content shows.
