@@ -1,0 +1,20 @@
+import ../audit
+import ../device { Device, block_size }
+import ../leftovers { FileSystem, Remnants }
+import ./helpers { empty_class, save_as, writing }
+
+test "formatting a used device leaves nobody's name or writing" {
+  var used = empty_class()
+  save_as(edit used, "annabel", "letter", "Dear Maya, I miss you.")
+  var fs = FileSystem.format(used.device(), 16)
+  for text in ["annabel", "letter", "Maya"] { expect not fs.device().sealed().contains(text) }
+  expect fs.device().writes == used.device().writes + 5 and fs.scrub_writes() == 3
+  expect fs.device().bytes == empty_class().device().bytes and fs.remnants() == Remnants {}
+  expect fs.sign_out() == 0 and audit.run(edit fs).passed()
+}
+
+test "formatting a device that has something in every block writes each once" {
+  fs = FileSystem.format(Device.from_image(writing("S", 40 * block_size)), 16)
+  expect fs.device().writes == 40 and fs.scrub_writes() == 38
+  expect fs.device().bytes == empty_class().device().bytes
+}
