@@ -152,6 +152,9 @@ pub fn FileSystem.format(take device: Device, max_files: u32) -> FileSystem fail
     }
   }
 
+  // Whatever the device held, it now has only its header and zeros.
+  claim if succeeds { result.volume.has_only_its_header() }
+
   plan = Layout.plan(u32(device.block_count()), max_files) else fail :device_too_small
   FileSystem { volume: Volume.format(device, plan) }
 }

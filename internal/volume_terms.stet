@@ -223,6 +223,11 @@ pub spec fn Volume.has_no_leftovers(self) -> Bool {
     }
 }
 
+// Whether each byte of the raw device is a zero or the header's.
+pub spec fn Volume.has_only_its_header(self) -> Bool {
+  @layout.heads(@store.device) and is_blank(@store.device.blocks(1, @store.device.block_count()))
+}
+
 spec fn is_in_a_file(files: [File?], block: Int, offset: Int) -> Bool {
   any entry in files {
     entry is some(file) and any index, held in file.blocks {
