@@ -23,6 +23,7 @@ None.
 12. While anyone has a share, the audit has room.
 13. If I save a file just as it is, nothing is written to the device.
 14. If I save a file with one letter replaced by another, just one block is written.
+15. Once I've formatted a device, nothing that it held before is on it.
 
 ## Other rules
 - Names of learners and files are compared byte for byte, so "Ann" and "ann" are two learners. A
@@ -37,6 +38,8 @@ None.
 - Text that's put back after it was cut off or removed is a change, and is written, even if its
   remnants are still in the same place.
 - A block that isn't written keeps the remnants at its end, until idle time or sign-out.
+- Formatting writes the header, and each other block that isn't all zeros. Those count as scrubbing
+  writes, apart from the header and the bits that say which file numbers are in use.
 - A share of 0 and 0 is still a share. It takes a file number, and its learner can save nothing.
 - Giving a share doesn't scrub the device. Erasing scrubs everyone's remnants.
 - Erasing a name that couldn't sign in is refused as not on the roll. So is erasing a learner with

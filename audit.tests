@@ -186,15 +186,13 @@ test "the audit lists what was cut from a file before a restart, and keeps the r
   expect fs.read("letter") == writing("p", 10)
 }
 
-test "the audit fails a device that was formatted again, until there's been a sign-out" {
+test "the audit passes a device that was formatted again, with or without a sign-out" {
   var fs = with_letter(letter)
   fs.sign_out()
   fs = FileSystem.format(fs.device(), 8)
-  signs_out = each(false, true)
-  if signs_out { fs.sign_out() }
+  if each(false, true) { fs.sign_out() }
   report = run(edit fs)
-  expect report.passed() == signs_out
-  expect report.remnants_before.size == if signs_out { 0 } else { 3 }
+  expect report.passed() and report.remnants_before.is_empty()
 }
 
 test "an old remnant that looks like the audit's marks doesn't count against a trial" {

@@ -139,8 +139,8 @@ pub type FileSystem {
     every owner: Text { @share_of(owner) == (old self).share_of(owner) }
   }
 
-// Makes an empty file system, with room for `max_files` files among all the learners. Whatever
-// the device held before is tracked as remnants.
+// Makes an empty file system, with room for `max_files` files among all the learners, and scrubs
+// whatever the device held before.
 pub fn FileSystem.format(take device: Device, max_files: u32) -> FileSystem fails Problem {
   claim if succeeds {
     result.volume.layout.max_files == max_files and not result.is_auditing
@@ -156,7 +156,10 @@ pub fn FileSystem.format(take device: Device, max_files: u32) -> FileSystem fail
   claim if succeeds { result.volume.has_only_its_header() }
 
   plan = Layout.plan(u32(device.block_count()), max_files) else fail :device_too_small
-  FileSystem { volume: Volume.format(device, plan) }
+  var fs = FileSystem { volume: Volume.format(device, plan) }
+  fs.sign_out()
+  proof volume.nothing_is_left(fs.volume)
+  fs
 }
 
 // Opens the file system that's on a device, with nobody signed in. It reads the whole device to

@@ -269,3 +269,14 @@ pub proof fn is_on_device(table: Table, device: Device) {
       == table.byte(at / block_size, at % block_size)
   }
 }
+
+// Every byte of a table is in some entry.
+pub proof fn has_blank_entries(image: [u8], entry_size: EntrySize) {
+  require image.size % entry_size == 0
+  require every entry: Int { is_blank(entry_in(image, entry_size, entry)) }
+  claim is_blank(image)
+
+  prove every at in 0..image.size { image[at] == 0 } by {
+    prove entry_in(image, entry_size, at / entry_size)[at % entry_size] == image[at]
+  }
+}

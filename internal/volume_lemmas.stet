@@ -12,6 +12,25 @@ pub proof fn scrubbing_is_enough(volume: Volume) {
   table.is_on_device(volume.links, volume.store.device)
 }
 
+pub proof fn nothing_is_left(volume: Volume) {
+  spec device = volume.store.device
+  spec plan = volume.layout
+
+  require volume.has_no_leftovers()
+  require volume.shares.is_empty(), every entry in volume.files { entry is none }
+
+  claim volume.has_only_its_header()
+
+  spec bits = device.blocks(plan.in_use, plan.slots)
+  layout.same_bits(bits, repeated_byte(0, bits.size))
+  table.has_blank_entries(device.blocks(plan.slots, plan.records), layout.slot_size)
+  table.has_blank_entries(device.blocks(plan.records, plan.links), layout.record_size)
+  table.has_blank_entries(device.blocks(plan.links, plan.data), layout.link_size)
+  prove every at in plan.data * block_size..device.bytes.size { device.bytes[at] == 0 } by {
+    prove device.byte(at / block_size, at % block_size) == 0
+  }
+}
+
 // If one file's blocks and links change properly, the other files' are still right.
 proof fn change_file(before: Volume, number: Size, entry: File?, store: Store, links: Table) {
   spec had = blocks_of(before.files[number])

@@ -1,7 +1,7 @@
 import ../audit
 import ../device { Device, block_size }
 import ../leftovers { FileSystem, Remnants }
-import ./helpers { empty_class, save_as, writing }
+import ./helpers { empty_class, save_as, writing, zeros }
 
 test "formatting a used device leaves nobody's name or writing" {
   var used = empty_class()
@@ -17,4 +17,15 @@ test "formatting a device that has something in every block writes each once" {
   fs = FileSystem.format(Device.from_image(writing("S", 40 * block_size)), 16)
   expect fs.device().writes == 40 and fs.scrub_writes() == 38
   expect fs.device().bytes == empty_class().device().bytes
+}
+
+test "formatting writes just the header and the blocks that held something" (strays: List<u16>) {
+  var bytes = zeros(64 * block_size)
+  for at in strays { bytes[at] = 'S' }
+  fs = FileSystem.format(Device.from_image(bytes), 16)
+
+  // Block 0 is the header, and block 1 has the bits.
+  dirty = Set.of(strays.map(at => Int(at) / block_size))
+  expect fs.device().writes == 1 + dirty.count(block => block > 0)
+  expect fs.scrub_writes() == dirty.count(block => block > 1)
 }

@@ -74,9 +74,13 @@ test "a turn that ended without a sign-out leaves nothing for the next learner" 
   expect not fs.device().bytes.contains("secret")
 }
 
-test "what a second-hand device held is scrubbed too" {
-  var fs = FileSystem.format(Device.from_image(writing("old owner ", 26 * block_size)), 8)
-  expect FileSystem.mount(fs.device()).remnants() == fs.remnants()
+test "a second-hand device that an earlier version formatted is scrubbed at sign-out" {
+  // It only wrote the header and the bits.
+  var bytes = writing("old owner ", 26 * block_size)
+  bytes[..slots].copy_from(classroom().device().bytes[..slots])
+  var fs = mount_image(bytes)
+  expect fs.device().writes == 0
+  check_remnants(fs)
   expect fs.sign_out() == 24
   expect fs.device().bytes == classroom().device().bytes
 }

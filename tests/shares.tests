@@ -58,15 +58,15 @@ test "the teacher's calls are refused during a turn, before any other failure" {
   expect fs.give_share("", 1, 1) fails :already_signed_in
 }
 
-test "formatting turns shares into remnants" {
+test "formatting ends every share, and scrubs its record" {
   var fs = the_class()
   fs.sign_in("bo")
   fs.sign_out()
   fs = FileSystem.format(fs.device(), 16)
   expect fs.roll().is_empty() and free_room(fs) == room(32, 16)
-  expect fs.remnants() == Remnants { file_records: 2 }
-  expect not audit.run(edit fs).passed()
+  expect fs.remnants() == Remnants {} and fs.scrub_writes() == 1
   expect not fs.device().bytes.contains(each("ann", "bo"))
+  expect audit.run(edit fs).passed()
 }
 
 test "a learner can fill their share, and can't pass it" {
