@@ -71,10 +71,34 @@ test "erasing scrubs what others left before a restart, unless it's refused" {
   expect fs.device().bytes == empty_class().device().bytes
 }
 
+fn answer_to_erasing(edit fs: FileSystem, learner: Str) -> Text {
+  fs.erase(learner) catch problem { return "{problem}" }
+  "erased"
+}
+
+test "erasing doesn't say that there's no such learner, while their writing may be there" {
+  var fs = empty_class()
+  fs.sign_in("annabel")
+  fs.save("letter", "Dear Maya, I miss you.")
+  fs.remove("letter")
+  fs = restarted(fs)
+  learner = each("annabel", "bo", "")
+  expect answer_to_erasing(edit fs, learner)
+    == "that name isn't on the roll, but the device has remnants that may be theirs, "
+      + "so sign out to scrub them"
+  expect fs.device().writes == 0 and fs.sign_out() == 3
+  expect answer_to_erasing(edit fs, learner) == "there's no learner with that name on the roll"
+}
+
 test "nobody can be erased during a turn" {
   var fs = empty_class()
   save_as(edit fs, "ann", "letter", "Dear Maya")
   fs.sign_in(each("ann", "bo"))
+  if each(false, true) {
+    fs.save("draft", "private")
+    fs.remove("draft")
+  }
+
   expect fs.erase(each("ann", "nobody")) fails :already_signed_in
 }
 
