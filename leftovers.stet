@@ -250,6 +250,9 @@ pub fn FileSystem.erase(edit self, learner: Str) fails Problem {
   claim if succeeds { not @is_on_roll(learner) and @volume.has_no_leftovers() }
   claim @keeps_others(old self, learner)
 
+  // A teacher who's told that there's no such learner can take it that nothing of theirs is left.
+  claim if fails :not_on_roll { not @is_on_roll(learner) and @volume.has_no_leftovers() }
+
   if @session is not none { fail :already_signed_in }
   if @volume.shares.get(learner) is none and @volume.used_by(learner).files == 0 {
     fail :not_on_roll
