@@ -24,6 +24,8 @@ None.
 13. If I save a file just as it is, nothing is written to the device.
 14. If I save a file with one letter replaced by another, just one block is written.
 15. Once I've formatted a device, nothing that it held before is on it.
+16. If erasing succeeds, or says that there's no learner with that name on the roll, the device
+    holds no remnant.
 
 ## Other rules
 - Names of learners and files are compared byte for byte, so "Ann" and "ann" are two learners. A
@@ -42,8 +44,7 @@ None.
   writes, apart from the header and the bits that say which file numbers are in use.
 - A share of 0 and 0 is still a share. It takes a file number, and its learner can save nothing.
 - Giving a share doesn't scrub the device. Erasing scrubs everyone's remnants.
-- Erasing a name that couldn't sign in is refused as not on the roll. So is erasing a learner with
-  no share who removed their last file before a restart. `sign_out` scrubs what they left.
+- Erasing a name that couldn't sign in is refused like any other that isn't on the roll.
 - Erasing leaves a learner's name wherever someone else has written it in a file, or a file's name.
 - `idle` and `sign_out` also work when nobody is signed in, as after a restart.
 - A plan ends at any save of its file, when a write gets that far, or at sign-out. It goes with the

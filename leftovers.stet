@@ -42,6 +42,7 @@ pub type Problem =
   | no_room_for_share
   | no_space_in_share
   | too_many_files_in_share
+  | may_have_remnants
 
 Problem is Shown {
   fn text(self) -> Text {
@@ -60,6 +61,9 @@ Problem is Shown {
       :no_room_for_share => "the device doesn't have enough room for that share"
       :no_space_in_share => "your share doesn't have enough free blocks"
       :too_many_files_in_share => "your share has no room for another file"
+      :may_have_remnants =>
+        "that name isn't on the roll, but the device has remnants that may be theirs, "
+          + "so sign out to scrub them"
     }
   }
 }
@@ -255,7 +259,8 @@ pub fn FileSystem.erase(edit self, learner: Str) fails Problem {
 
   if @session is not none { fail :already_signed_in }
   if @volume.shares.get(learner) is none and @volume.used_by(learner).files == 0 {
-    fail :not_on_roll
+    // Nothing says whose a remnant is, so any of them could be this learner's.
+    if @volume.has_remnants() { fail :may_have_remnants } else { fail :not_on_roll }
   }
 
   // A learner who uses a file number has a file with some name.

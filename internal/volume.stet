@@ -146,6 +146,17 @@ pub fn Volume.free_room(self) -> Room {
   Room { blocks: @store.free_blocks(), files: @unused_numbers.size }
 }
 
+pub fn Volume.has_remnants(self) -> Bool {
+  proved require @is_flushed()
+  claim if not result { @has_no_leftovers() } by {
+    store.tracking_is_enough(@store)
+    scrubbing_is_enough(self)
+  }
+
+  in_tables = @slots.stale.size + @records.stale.size + @links.stale.size
+  @store.freed.size + @store.ends.size + in_tables > 0
+}
+
 // Returns how much room a learner's files take.
 pub fn Volume.used_by(self, owner: Str) -> Room {
   claim result.blocks == usage_in(@files, owner).blocks

@@ -1,5 +1,5 @@
 import ../audit
-import ../device { Device }
+import ../device { Device, block_size }
 import ../leftovers { FileSystem, Problem, Remnants, RollEntry }
 import ./helpers {
   changed_blocks, empty_class, free_room, restarted, room, save_as, the_class, writing,
@@ -65,7 +65,7 @@ test "erasing scrubs what others left before a restart, unless it's refused" {
   fs.save("sums", "7 x 8 = 56")
   fs.remove("sums")
   fs = restarted(fs)
-  expect fs.erase(each("bo", "Ann", "", "a".repeat(52))) fails :not_on_roll
+  expect fs.erase(each("bo", "Ann", "", "a".repeat(52))) fails :may_have_remnants
   expect fs.device().writes == 0 and fs.device().bytes.contains("sums")
   erase_and_check(edit fs, "ann")
   expect fs.device().bytes == empty_class().device().bytes
@@ -88,6 +88,19 @@ test "erasing doesn't say that there's no such learner, while their writing may 
       + "so sign out to scrub them"
   expect fs.device().writes == 0 and fs.sign_out() == 3
   expect answer_to_erasing(edit fs, learner) == "there's no learner with that name on the roll"
+}
+
+test "one byte of any kind of remnant may be that of a learner who isn't on the roll" {
+  var fs = empty_class()
+  save_as(edit fs, "bo", "sums", "7 x 8 = 56")
+
+  // These are the blocks of the slots, the records, the links and Bo's sums, and then a free one.
+  var bytes = copy fs.device().bytes
+  bytes[each(2..=9) * block_size + 1000] = 'S'
+  fs = FileSystem.mount(Device.from_image(bytes))
+  expect fs.erase("ann") fails :may_have_remnants
+  expect fs.idle(99) == 1
+  expect fs.erase("ann") fails :not_on_roll
 }
 
 test "nobody can be erased during a turn" {

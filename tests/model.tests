@@ -180,7 +180,7 @@ fn Model.take_step(edit self, step: Step, number: Int) {
   }
 }
 
-fn Model.do_task(edit self, task: Task) {
+fn Model.do_task(edit self, task: Task, has_remnants: Bool) {
   match task {
     :give_share(learner, blocks, files) => {
       share = small_share(blocks, files)
@@ -194,7 +194,10 @@ fn Model.do_task(edit self, task: Task) {
       @shares = next.shares
     }
     :erase(learner) => {
-      if not @roll().any(entry => entry.learner == learner.name) { fail Problem.not_on_roll }
+      if not @roll().any(entry => entry.learner == learner.name) {
+        fail if has_remnants { Problem.may_have_remnants } else { Problem.not_on_roll }
+      }
+
       @files.retain((key, _) => key.0 != learner)
       @shares.swap_remove(learner)
     }
@@ -214,8 +217,9 @@ fn do_task(edit fs: FileSystem, task: Task) {
 // Does the task on both, and then gives the learner another turn.
 fn compare_task(edit fs: FileSystem, edit model: Model, task: Task) {
   before = copy fs.device()
+  has_remnants = not sweep(fs).is_empty()
   refused = refusal(() => do_task(edit fs, task))
-  expect refused == refusal(() => model.do_task(task))
+  expect refused == refusal(() => model.do_task(task, has_remnants))
   expect fs.device().writes == before.writes + changed_blocks(before, fs.device())
   if refused is not none {
     expect fs.device().writes == before.writes
