@@ -1,6 +1,6 @@
 import ../device { Device, block_size }
 import ../leftovers { FileSystem, Remnants }
-import ./helpers { classroom, writing }
+import ./helpers { classroom, empty_class, writing }
 
 // Leaves remnants in 10 data blocks and 3 table blocks.
 fn after_removing_a_draft() -> FileSystem {
@@ -201,6 +201,32 @@ test "a plan that has ended spares nothing" {
   fs.remove("final")
   fs.idle(99)
   expect fs.remnants() == Remnants {}
+}
+
+fn with_letter() -> FileSystem {
+  var fs = empty_class()
+  fs.sign_in("ann")
+  fs.save("letter", "Dear Maya, I miss you.")
+  fs
+}
+
+test "removing a file ends its plan, so idle time scrubs it" {
+  var fs = with_letter()
+  fs.plan_write("letter", 20)
+  fs.remove("letter")
+  expect fs.idle(99) == 3
+  expect not fs.device().bytes.contains(each("letter", "Maya"))
+}
+
+test "a plan that's made after a remove stands, even if another remove is refused" {
+  var fs = with_letter()
+  fs.remove("letter")
+  fs.plan_write("letter", 20)
+  expect fs.remove("letter") fails :not_found
+  expect fs.idle(99) == 0
+  writes = fs.device().writes
+  fs.save("letter", writing("x", 20))
+  expect fs.device().writes == writes + 4 and fs.sign_out() == 0
 }
 
 test "a plan has to be possible" {
