@@ -65,6 +65,7 @@ type Model {
   learner: Learner = :annabel,
   files: Map<(Learner, Name), List<u8>> = Map(),
   shares: Map<Learner, Room> = Map(),
+  plans: Map<Name, Size> = Map(),
 }
 
 fn Model.get(self, name: Name) -> List<u8> {
@@ -180,6 +181,24 @@ fn Model.take_step(edit self, step: Step, number: Int) {
   }
 }
 
+// Keeps the plans up to date with a step that wasn't refused. `before` is the model before it.
+fn Model.update_plans(edit self, step: Step, before: Model) {
+  match step {
+    :plan(name, size) if size.bytes() > 0 => @plans[name] = size.bytes()
+    :plan(name, _) | :remove(name) => _ = @plans.swap_remove(name)
+    :save(name, _) | :save_again(name, _) | :planned_save(name, _) => _ = @plans.swap_remove(name)
+    :write(name, at, size) if size.bytes() > 0 => @reach(name, at.bytes() + size.bytes())
+    :append(name, size) if size.bytes() > 0 => @reach(name, @get(name).size)
+    :resize(name, size) if size.bytes() >= before.get(name).size => @reach(name, size.bytes())
+    :sign_out(_) | :pull_plug(_) | :after_sign_out(_) | :after_restart(_) => @plans.clear()
+    else => {}
+  }
+}
+
+fn Model.reach(edit self, name: Name, end: Int) {
+  @plans.retain((planned, size) => planned != name or size > end)
+}
+
 fn Model.do_task(edit self, task: Task, has_remnants: Bool) {
   match task {
     :give_share(learner, blocks, files) => {
@@ -291,6 +310,22 @@ fn check_plan(take fs: FileSystem, name: Str, bytes: [u8]) {
     expect scrubbed.read(block) == before.read(block)
       or scrubbed.read(block) == fs.device().read(block)
   }
+}
+
+// Only the plans that still stand hold idle time back, so it leaves what it would in a new turn
+// with just those plans.
+fn check_what_idle_time_leaves(take fs: FileSystem, model: Model) {
+  var fresh = FileSystem.mount(fs.device())
+  fresh.sign_in(model.learner.name)
+  for name, size in model.plans {
+    // One that no longer fits can't be made again, so it's canceled.
+    fresh.plan_write(name.name, size) catch _ { fs.plan_write(name.name, 0) }
+  }
+
+  block_count = fs.device().block_count()
+  expect fs.idle(block_count) == fresh.idle(block_count)
+  expect fs.device().bytes == fresh.device().bytes
+  if model.plans.is_empty() { expect fs.remnants() == Remnants {} }
 }
 
 // An audit with room leaves what a sign-out would, and passes only if that's what was there. One
@@ -441,13 +476,16 @@ fn refusal(attempt: fn() fails Problem) -> Problem? {
 
 fn compare_step(edit fs: FileSystem, edit model: Model, step: Step, number: Int) {
   before = copy fs
-  files_before = copy model.files
+  model_before = copy model
   refused = refusal(() => take_step(edit fs, model, step, number))
   expect refused == refusal(() => model.take_step(step, number))
   if refused is not none {
     expect fs.device().writes == before.device().writes
-  } else if step.edits() is some(name) {
-    check_writes(before, fs, files_before.get((model.learner, name)), model, name)
+  } else {
+    model.update_plans(step, model_before)
+    if step.edits() is some(name) {
+      check_writes(before, fs, model_before.files.get((model.learner, name)), model, name)
+    }
   }
 
   if step is :after_sign_out(task) | :after_restart(task) {
@@ -462,6 +500,7 @@ fn compare(steps: [Step], block_count: u32, max_files: u32) {
   for number, step in steps {
     compare_step(edit fs, edit model, step, number)
     check_rules(fs, model)
+    check_what_idle_time_leaves(fs, model)
   }
 
   sign_out_and_check(edit fs, model)
