@@ -47,8 +47,8 @@ None.
 - Erasing a name that couldn't sign in is refused like any other that isn't on the roll.
 - Erasing leaves a learner's name wherever someone else has written it in a file, or a file's name.
 - `idle` and `sign_out` also work when nobody is signed in, as after a restart.
-- A plan ends at any save of its file, when a write gets that far, or at sign-out. It goes with the
-  name, so it outlasts a remove, and doesn't follow a rename.
+- A plan ends at any save of its file, when a write gets that far, when its file is removed or at
+  sign-out. It goes with the name, so it doesn't follow a rename.
 - A size of 0 cancels a plan, so an empty save can't be planned. A new file that's written in pieces
   has to be planned after its first save, or idle time scrubs blocks that the rest will overwrite.
 - A plan doesn't say which blocks will change, so idle time skips all that the write might reach.

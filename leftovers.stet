@@ -329,8 +329,9 @@ pub fn FileSystem.idle(edit self, max_writes: Size) -> ignorable Int {
 
 // Says that a file, which needn't exist yet, is about to be written up to `size`. Idle time then
 // skips the blocks that this will overwrite. The plan ends at any `save` of the file, when a write
-// gets that far, or at sign-out, and a size of 0 cancels it. So to write a new file in pieces, save
-// it first and then plan the rest. A plan doesn't hold the space against other writes.
+// gets that far, when the file is removed or at sign-out, and a size of 0 cancels it. So to write a
+// new file in pieces, save it first and then plan the rest. A plan doesn't hold the space against
+// other writes.
 pub fn FileSystem.plan_write(edit self, name: Str, size: Size) fails Problem {
   claim identical(@volume, old @volume) and @learner() == (old self).learner()
 
@@ -493,12 +494,14 @@ pub fn FileSystem.rename(edit self, name: Str, new_name: Str) fails Problem {
   @volume.flush()
 }
 
+// Deletes a file, and ends any plan for its name.
 pub fn FileSystem.remove(edit self, name: Str) fails Problem {
   claim succeeds == ((old self).file(name) is not none)
   claim @file(name) is none and @only_changed(old self, [name])
 
   edit session = @session else fail :not_signed_in
   number = session.numbers.swap_remove(name) else fail :not_found
+  _ = session.plans.swap_remove(name)
   @volume.remove(number)
   @volume.flush()
 }

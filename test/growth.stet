@@ -46,6 +46,7 @@ fn do_jobs(edit best: Map<Text, Duration>, count: u32) {
   time(edit best, "plan", () => for name in names { fs.plan_write(name, 5) })
   time(edit best, "skip the planned ends of blocks", () => { fs.idle(1) })
   time(edit best, "remove", () => for name in names { fs.remove(name) })
+  time(edit best, "plan new files", () => for name in names { fs.plan_write(name, 5) })
   time(edit best, "skip the planned slots and records", () => { fs.idle(1) })
   time(edit best, "count the remnants", () => { _ = fs.remnants() })
   time(edit best, "cancel the plans", () => for name in names { fs.plan_write(name, 0) })

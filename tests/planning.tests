@@ -198,7 +198,9 @@ test "a plan that has ended spares nothing" {
     :resized => fs.resize("final", 2000)
   }
 
-  fs.remove("final")
+  // Removing it under its own name would end the plan anyway.
+  fs.rename("final", "unwanted")
+  fs.remove("unwanted")
   fs.idle(99)
   expect fs.remnants() == Remnants {}
 }
