@@ -1,7 +1,8 @@
 // Idle time costs no extra write before planned saves of text. These devices have several blocks of
 // links, so what a save costs depends on which blocks it's given.
 
-import ../device { Device }
+import random
+import ../device { Device, block_size }
 import ../leftovers { FileSystem }
 
 fn text_of(size: Size) -> List<u8> { List.filled(size, u8('x')) }
@@ -45,4 +46,44 @@ test "idle time doesn't scatter the blocks that a file was planned to gain" {
 
   for name in ["draft", "note 1", "note 2"] { fs.remove(name) }
   expect writes_for(fs, [("essay", 3072)], each(0, 1, 2, 3, 99)) == 8
+}
+
+// Most files are small, and a few large ones keep them far apart.
+fn random_size(edit rng: random.Rng) -> Size {
+  1 + rng.below(if rng.below(6) == 0 { 300 * block_size } else { 4 * block_size })
+}
+
+// Returns a device with up to six blocks of links, and with remnants scattered among Ann's files.
+fn fragmented(edit rng: random.Rng, names: [Text]) -> FileSystem {
+  var fs = FileSystem.format(Device.new(30 + rng.below(1500)), u32(names.size))
+  fs.sign_in("ann")
+  for name in names {
+    fs.save(name, text_of(random_size(edit rng))) catch :no_space {}
+  }
+
+  for name in fs.list() {
+    match rng.below(4) {
+      0 => fs.remove(name)
+      1 => fs.resize(name, max(fs.size(name) - random_size(edit rng), 0))
+      else => {}
+    }
+  }
+
+  fs
+}
+
+test "idle time adds no write to planned saves, in any order, on any size of device" (seed: u32) {
+  set_time_limit(120s)
+  var rng = random.new(seed), names = List.filled_by(24, n => "file {n}")
+  fs = fragmented(edit rng, names)
+  for count in 1..=4 {
+    rng.shuffle(edit names)
+    most = fs.free_blocks() / count * block_size
+    if most == 0 { return }
+    saves = names[..count].map(name => (name, Size(min(random_size(edit rng), most))))
+    without_idle_time = writes_for(fs, saves, 0)
+    for idle_writes in [1 + rng.below(8), fs.device().block_count()] {
+      expect writes_for(fs, saves, idle_writes) <= without_idle_time
+    }
+  }
 }
