@@ -26,6 +26,8 @@ None.
 15. Once I've formatted a device, nothing that it held before is on it.
 16. If erasing succeeds, or says that there's no learner with that name on the roll, the device
     holds no remnant.
+17. If I plan a save of text, make it and sign out, idle time before the save never adds to the
+    writes.
 
 ## Other rules
 - Names of learners and files are compared byte for byte, so "Ann" and "ann" are two learners. A
@@ -52,6 +54,7 @@ None.
 - A size of 0 cancels a plan, so an empty save can't be planned. A new file that's written in pieces
   has to be planned after its first save, or idle time scrubs blocks that the rest will overwrite.
 - A plan doesn't say which blocks will change, so idle time skips all that the write might reach.
+- Idle time scrubs freed blocks from the lowest up, or from the highest down while a plan needs any.
 - A plan holds no space and no file number, and a new file can be planned with no number free.
 - While a plan changes how many blocks a file has, idle time leaves all the old links for later.
 - A plan for less than a file's size is taken to be a save that shortens it, so idle time leaves

@@ -1,4 +1,4 @@
-// A set of block or file numbers that's quick to count, and to take the lowest number from.
+// A set of block or file numbers that's quick to count, and to take the lowest or highest from.
 
 import bitset { BitSet }
 
@@ -7,6 +7,8 @@ pub type NumberSet {
   pub readonly size: Size = 0,
   // No member is below this, so a search needn't start from 0.
   floor: Size = 0,
+  // Nor is any above this.
+  ceiling: Size = 0,
   // The members again, in a form that a proof can count.
   counted: ProofOnly<SpecSet<Int>> = proof_only(SpecSet<Int>()),
 }
@@ -30,6 +32,7 @@ pub fn NumberSet.add(edit self, number: Size) {
   if not @members.add(number) { return }
   @counted = proof_only(@counted.with_key(number))
   @floor = if @size == 0 { number } else { min(@floor, number) }
+  @ceiling = if @size == 0 { number } else { max(@ceiling, number) }
   @size += 1
 }
 
@@ -66,4 +69,21 @@ pub fn NumberSet.lowest(edit self) -> Size? {
   number = try @first_from(0)
   @floor = number
   number
+}
+
+// The same, for the highest.
+pub fn NumberSet.highest(edit self) -> Size? {
+  claim if result is some(found) { @has(found) } else { @size == 0 }
+  claim @size == old @size and every n: Int { @has(n) == (old self).has(n) }
+
+  if @size == 0 { return none }
+
+  // A BitSet only searches upward, but it's quick to count, so this skips the empty stretches.
+  stride = 1024
+  while @ceiling >= stride and @members.count_in(@ceiling - stride, @ceiling + 1) == 0 {
+    @ceiling -= stride
+  }
+
+  while not @has(@ceiling) { @ceiling -= 1 }
+  @ceiling
 }

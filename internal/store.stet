@@ -200,8 +200,9 @@ pub fn Store.cut(edit self, block: Size, size: Offset) {
   }
 }
 
-// Scrubs up to `max_writes` free blocks, and returns how many. It stops when only `spared` of them
-// hold remnants, since those are the next to be allocated.
+// Scrubs up to `max_writes` free blocks, and returns how many. Of those that hold remnants, it
+// leaves the lowest `spared`, which are the next to be allocated. Leaving any others would move the
+// file that gets them, and its links could then take more writes.
 pub fn Store.scrub_freed(edit self, max_writes: Size, spared: Size) -> Size {
   claim result <= max_writes and @keeps_contents(old self) and @keeps_tables(old self)
   claim if result < max_writes and spared == 0 {
@@ -209,7 +210,9 @@ pub fn Store.scrub_freed(edit self, max_writes: Size, spared: Size) -> Size {
   }
 
   var writes = 0
-  while writes < max_writes and @freed.size > spared and @freed.lowest() is some(block) {
+  while writes < max_writes and @freed.size > spared {
+    next = if spared == 0 { @freed.lowest() } else { @freed.highest() }
+    block = next else panic("a set with a size has a member")
     @scrub(block)
     writes += 1
   }

@@ -2,7 +2,7 @@
 
 import leftovers { FileSystem }
 import leftovers/audit
-import leftovers/device { Device }
+import leftovers/device { Device, block_size }
 
 const few = 2000
 const many = 32 * few
@@ -52,6 +52,17 @@ fn do_jobs(edit best: Map<Text, Duration>, count: u32) {
   time(edit best, "cancel the plans", () => for name in names { fs.plan_write(name, 0) })
   time(edit best, "scrub a block at a time", () => for _ in names { fs.idle(1) })
   time(edit best, "sign out", () => { fs.sign_out() })
+
+  fs.sign_in("ann")
+  fs.save("draft", "x".repeat(Int(count) * block_size))
+  fs.remove("draft")
+  fs.plan_write("final", Int(count) / 2 * block_size)
+  time(
+    edit best,
+    "scrub a block at a time beside a large plan",
+    () => for _ in names { fs.idle(1) },
+  )
+  fs.sign_out()
 
   time(edit best, "give a share", () => fs.give_share("ann", count, count - 2))
   fs.sign_in("ann")
