@@ -22,7 +22,7 @@ None.
     and shares are as they were.
 12. While anyone has a share, the audit has room.
 13. If I save a file just as it is, nothing is written to the device.
-14. If I save a file with one letter replaced by another, just one block is written.
+14. If I save a file with one byte replaced by another, just one block is written.
 15. Once I've formatted a device, nothing that it held before is on it.
 16. If erasing succeeds, or says that there's no learner with that name on the roll, the device
     holds no remnant.

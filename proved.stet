@@ -31,20 +31,20 @@ pub fn saving_a_file_as_it_is_writes_nothing(edit fs: FileSystem, name: Str) -> 
   fs.device().writes == writes
 }
 
-pub fn replacing_a_letter_writes_one_block(
+pub fn replacing_a_byte_writes_one_block(
   edit fs: FileSystem,
   name: Str,
   at: Size,
-  letter: u8,
+  byte: u8,
 ) -> Bool {
-  claim if succeeds and (old fs).file(name) is some(was) and at < was.size and was[at] != letter {
+  claim if succeeds and (old fs).file(name) is some(was) and at < was.size and was[at] != byte {
     result
   }
 
   var text = fs.read(name)
-  if at >= text.size or text[at] == letter { return false }
-  proof volume.one_changed(text, at, letter)
-  text[at] = letter
+  if at >= text.size or text[at] == byte { return false }
+  proof volume.one_changed(text, at, byte)
+  text[at] = byte
   writes = fs.device().writes
   fs.save(name, text)
   fs.device().writes == writes + 1

@@ -7,7 +7,7 @@ test "each rule runs to its end on a device with remnants" {
   fs.save("diary", writing("secret ", 5000))
   fs.resize("diary", 10)
   expect saving_a_file_as_it_is_writes_nothing(edit fs, "diary")
-  expect replacing_a_letter_writes_one_block(edit fs, "diary", 0, 'S')
+  expect replacing_a_byte_writes_one_block(edit fs, "diary", 0, 'S')
   expect a_gap_reads_as_zeros(edit fs, "diary", 1500, 'x')
   expect resizing_reveals_zeros(edit fs, "diary", 5000)
   fs.sign_out()

@@ -30,7 +30,7 @@ fn main() {
   check(fs.device().writes == writes, "saving a file as it is takes no write")
   large[large.size - 1] = '!'
   fs.save("SECRET and large", large)
-  check(fs.device().writes == writes + 1, "replacing a letter takes one")
+  check(fs.device().writes == writes + 1, "replacing a byte takes one")
 
   for name in fs.list() {
     if name.starts_with("keep") { fs.resize(name, 4) } else { fs.remove(name) }

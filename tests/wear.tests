@@ -36,7 +36,7 @@ fn stored(fs: FileSystem, name: Str) -> List<u8> {
   loaded.read(name)
 }
 
-test "saving a file again takes no write, and adding a letter takes two" {
+test "saving a file again takes no write, and adding a byte takes two" {
   var fs = anns_turn()
   expect writes_to_save(edit fs, "essay", essay()) == 24
   expect writes_to_save(edit fs, "essay", essay()) == 0
@@ -54,6 +54,13 @@ test "a save or a write takes one write for each block that it changes" {
   expect writes_for(edit fs, (edit it) => it.write("essay", 1023, "cc")) == 2
   text[1023..1025].copy_from("cc")
   expect stored(fs, "essay") == text
+}
+
+test "replacing a letter with a longer one moves the rest, so every block is written" {
+  var fs = anns_turn()
+  rest = writing(" wrote this.", 19_996)
+  fs.save("essay", concat(["Jose", rest]))
+  expect writes_to_save(edit fs, "essay", concat(["José", rest])) == 21
 }
 
 test "a drawing's blocks of zeros aren't written, and a loaded copy knows what's unchanged" {
