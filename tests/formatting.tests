@@ -13,6 +13,15 @@ test "formatting a used device leaves nobody's name or writing" {
   expect fs.sign_out() == 0 and audit.run(edit fs).passed()
 }
 
+test "formatting a used device for fewer files leaves it like a new one" {
+  var used = empty_class()
+  save_as(edit used, "annabel", "letter", "Dear Maya, I miss you.")
+  fs = FileSystem.format(used.device(), 4)
+  expect fs.device().writes == used.device().writes + 5 and fs.scrub_writes() == 3
+  expect fs.free_blocks() == 35 and fs.free_files() == 4
+  expect fs.device().bytes == FileSystem.format(Device.new(40), 4).device().bytes
+}
+
 test "formatting a device that has something in every block writes each once" {
   fs = FileSystem.format(Device.from_image(writing("S", 40 * block_size)), 16)
   expect fs.device().writes == 40 and fs.scrub_writes() == 38

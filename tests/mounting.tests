@@ -1,7 +1,7 @@
 import ../audit
 import ../device { Device, block_size }
 import ../leftovers { FileSystem, Remnants, max_learner_size, max_name_size }
-import ./helpers { classroom, writing, zeros }
+import ./helpers { classroom, empty_class, restarted, writing, zeros }
 
 // Where the classroom's tables start. Its data starts at block 6.
 const in_use = 1 * block_size
@@ -72,6 +72,18 @@ test "a turn that ended without a sign-out leaves nothing for the next learner" 
   expect fs.remnants().freed_blocks == 0
   fs.sign_out()
   expect not fs.device().bytes.contains("secret")
+}
+
+test "signing in after a restart doesn't scrub, and the next sign-out does" {
+  var fs = empty_class()
+  fs.sign_in("annabel")
+  fs.save("letter", "Dear Maya, I miss you.")
+  fs.remove("letter")
+  fs = restarted(fs)
+  fs.sign_in("bo")
+  expect fs.device().writes == 0 and fs.list().is_empty()
+  expect fs.device().bytes.contains("Dear Maya, I miss you.")
+  expect fs.sign_out() == 3 and not fs.device().bytes.contains("Maya")
 }
 
 test "a second-hand device that an earlier version formatted is scrubbed at sign-out" {

@@ -231,6 +231,34 @@ test "a plan that's made after a remove stands, even if another remove is refuse
   expect fs.device().writes == writes + 4 and fs.sign_out() == 0
 }
 
+test "a plan stays with its name when the file is renamed, until it's canceled" {
+  var fs = with_letter()
+  fs.plan_write("letter", 20)
+  fs.rename("letter", "note")
+  fs.remove("note")
+  expect fs.idle(99) == 0
+  fs.plan_write("letter", 0)
+  expect fs.idle(99) == 3 and fs.sign_out() == 0
+}
+
+// Returns each of these letters that some block of the device is full of.
+fn blocks_full_of(fs: FileSystem, letters: [Str]) -> List<Str> {
+  letters.filter(it => fs.device().bytes.contains(it.repeat(block_size)))
+}
+
+test "idle time scrubs from the lowest block up, or from the highest down beside a plan" {
+  var fs = empty_class()
+  fs.sign_in("ann")
+  letters: List<Str> = ["W", "X", "Y", "Z"]
+  fs.save("draft", letters.map(it => it.repeat(block_size)).join(""))
+  fs.remove("draft")
+  expect fs.idle(1) == 1 and blocks_full_of(fs, letters) == ["X", "Y", "Z"]
+  fs.plan_write("final", 1024)
+  expect fs.idle(1) == 1 and blocks_full_of(fs, letters) == ["X", "Y"]
+  expect fs.idle(99) == 1 and blocks_full_of(fs, letters) == ["X"]
+  expect fs.sign_out() == 4
+}
+
 test "a plan has to be possible" {
   var fs = classroom()
   expect fs.plan_write("essay", 20 * block_size + 1) fails :no_space

@@ -21,6 +21,24 @@ test "the roll is in the order of the names' bytes" {
   expect fs.roll().map(entry => entry.learner) == ["\0", "Zoë", "ann", "anna", "zed", "émile"]
 }
 
+test "names that look the same are two learners, if their bytes differ" {
+  var fs = empty_class()
+  (composed, decomposed) = ("Jos\u{e9}", "Jose\u{301}")
+  fs.give_share(composed, 1, 1)
+  fs.sign_in(decomposed)
+  expect free_room(fs) == room(29, 13)
+  fs.save("letter", "Dear Maya, I miss you.")
+  fs.sign_out()
+  expect fs.roll() == [
+    RollEntry { learner: decomposed, share: none, used: room(1, 1) },
+    RollEntry { learner: composed, share: room(1, 1), used: room(0, 0) },
+  ]
+
+  expect fs.erase(composed) succeeds
+  fs.sign_in(decomposed)
+  expect fs.read("letter") == "Dear Maya, I miss you.".bytes
+}
+
 test "a learner leaves the roll with their last file, even if it hasn't been scrubbed" {
   var fs = empty_class()
   fs.sign_in("ann")

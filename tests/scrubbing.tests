@@ -1,6 +1,7 @@
+import ../audit
 import ../device { block_size }
 import ../leftovers { FileSystem, Remnants }
-import ./helpers { classroom, writing }
+import ./helpers { classroom, empty_class, writing }
 
 // Leaves remnants of every kind, in 7 blocks.
 fn after_deleting() -> FileSystem {
@@ -30,6 +31,18 @@ test "after sign-out, the device is as if the deleted writing had never been the
   expect fs.sign_out() == 7
   expect fs.device().bytes == innocent.device().bytes and fs.remnants() == Remnants {}
   expect fs.sign_out() == 0
+}
+
+test "sign-out doesn't move a kept file, so its place can show how large a deleted one was" {
+  var fs = empty_class()
+  (draft_size, start) = each((5000, 13_312), (9000, 17_408))
+  fs.sign_in("ann")
+  fs.save("draft", writing("x", draft_size))
+  fs.save("sums", "7 x 8 = 56")
+  fs.remove("draft")
+  fs.sign_out()
+  expect audit.sweep(fs.device()).is_empty()
+  expect fs.device().bytes.find_bytes("7 x 8 = 56") == start
 }
 
 test "idle time does as much as it's allowed, and sign-out does the rest" {
