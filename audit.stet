@@ -5,7 +5,7 @@ pub module
 import ./device { Device, block_size }
 import ./internal/catalog { Catalog }
 import ./internal/layout
-import ./internal/store { nonzero_size }
+import ./internal/zeros { nonzero_size }
 import ./leftovers { FileSystem, MountError, Problem, audit_room }
 
 const tag_prefix = "AUDIT#"

@@ -4,7 +4,8 @@ import ../device { Device, block_size }
 import ./layout { Layout, Record, blocks_for }
 import ./room { Room }
 import ./shares { Share, Shares }
-import ./store { Offset, nonzero_size }
+import ./store { Offset }
+import ./zeros { nonzero_size }
 
 pub data File { owner: Text, name: Text, size: Size = 0, blocks: List<u32> = [] }
 

@@ -5,6 +5,7 @@
 
 import ../device { Device, block_size }
 import ./number_set { NumberSet }
+import ./zeros { is_zeros, nonzero_size }
 
 // A position in a block, or a number of its bytes.
 pub type Offset = Int where 0 <= it <= block_size
@@ -279,19 +280,6 @@ pub fn Store.scrub_table(edit self, block: Size, bytes: [u8]) {
   @write_table(block, bytes)
   @scrub_writes += 1
 }
-
-// Returns the size of `bytes` without the zeros at its end.
-pub fn nonzero_size(bytes: [u8]) -> Size {
-  claim result <= bytes.size and every at in result..bytes.size { bytes[at] == 0 }
-  claim result == 0 or bytes[result - 1] != 0
-
-  var size = bytes.size
-  while size >= 8 and bytes.load_le64(size - 8) == 0 { size -= 8 }
-  while size > 0 and bytes[size - 1] == 0 { size -= 1 }
-  size
-}
-
-fn is_zeros(bytes: [u8]) -> Bool { nonzero_size(bytes) == 0 }
 
 // The claims above are written in these terms.
 

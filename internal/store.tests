@@ -51,11 +51,3 @@ test "deleted zeros aren't remnants" {
   store.cut(store.allocate(0, "ab\0\0\0"), 2)
   expect store.ends.size == 0
 }
-
-test "nonzero_size finds the last byte that isn't zero" {
-  var bytes = List.filled(20, u8(0))
-  expect nonzero_size(bytes) == 0
-  at = each(0..20)
-  bytes[at] = 1
-  expect nonzero_size(bytes) == at + 1
-}

@@ -8,6 +8,7 @@ import bitset { BitSet }
 import ../device { Device, block_size }
 import ./number_set { NumberSet }
 import ./store { Store }
+import ./zeros { is_zeros }
 
 pub type EntrySize = Int where 1 <= it <= block_size
 
@@ -68,7 +69,7 @@ pub fn Table.set(edit self, entry: Size, bytes: [u8]) {
 pub fn Table.abandon(edit self, entry: Size) {
   claim is_blank(@entry(entry)) and @only_changed(old self, entry)
 
-  if @get(entry).all(byte => byte == 0) { return }
+  if is_zeros(@get(entry)) { return }
   spec before = @image
   @image.chunk(entry, @entry_size).fill(0)
   proof entry_is_in_one_block(before, @image, @entry_size, entry)

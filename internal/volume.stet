@@ -12,8 +12,9 @@ import ./layout { Layout, blocks_for }
 import ./number_set { NumberSet }
 import ./room { Room }
 import ./shares { Share, Shares }
-import ./store { Store, nonzero_size }
+import ./store { Store }
 import ./table { Table, entry_in, is_blank }
+import ./zeros { is_zeros }
 
 // A file that's about to be written up to `size`. It has no number if it doesn't exist yet.
 pub data PlannedWrite { number: Size?, size: Size }
@@ -80,7 +81,7 @@ pub fn Volume.format(take device: Device, plan: Layout) -> Volume {
     invariant plan.heads(device) and device.block_count() == plan.block_count
     invariant is_blank(device.blocks(plan.in_use, block))
 
-    if nonzero_size(device.read(block)) > 0 { device.write(block, []) }
+    if not is_zeros(device.read(block)) { device.write(block, []) }
   }
 
   Volume.open(device, Catalog.empty(plan))
