@@ -145,26 +145,14 @@ pub fn Store.write(edit self, block: Size, at: Offset, bytes: [u8]) {
     @device.writes == old @device.writes + if is_changed { 1 } else { 0 }
   }
 
-  fill = @fills[block]
-  end = at + bytes.size
-  used = max(Int(fill.used), end)
+  size = max(@contents(block).size, at + bytes.size)
   if not would_change(@contents(block), at, bytes) {
-    if @needs_wiping(block, used) { @scrub(block) }
-  } else if at == 0 and end == used {
-    @device.write(block, bytes)
-    @fills[block].written = u16(nonzero_size(bytes))
+    @extend(block, size)
+  } else if bytes.size == size {
+    @rewrite(block, bytes)
   } else {
-    var merged = [u8(0); block_size]
-    merged[..fill.used].copy_from(@contents(block))
-    merged[at..end].copy_from(bytes)
-    @device.write(block, merged[..used])
-    @fills[block].written = u16(nonzero_size(merged[..used]))
+    @rewrite(block, merged(@contents(block), at, bytes)[..size])
   }
-
-  @fills[block].used = u16(used)
-  @blank.remove(block)
-  @freed.remove(block)
-  if not @fills[block].has_remnants() { @ends.remove(block) }
 }
 
 // Whether `bytes` differ from the contents at `at`. All that's past their end counts as zeros.
@@ -173,6 +161,23 @@ fn would_change(contents: [u8], at: Offset, bytes: [u8]) -> Bool {
 
   replaced = contents[min(at, contents.size)..].first_items(bytes.size)
   bytes[..replaced.size] != replaced or not is_zeros(bytes[replaced.size..])
+}
+
+// Returns a whole block that has the contents, with `bytes` put at `at`, and otherwise zeros.
+fn merged(contents: [u8], at: Offset, bytes: [u8]) -> [u8; block_size] {
+  var whole = [u8(0); block_size]
+  whole[..contents.size].copy_from(contents)
+  whole[at..at + bytes.size].copy_from(bytes)
+  whole
+}
+
+// Extends a block's contents to `size` with zeros. That takes no write, unless it has to be wiped.
+fn Store.extend(edit self, block: Size, size: Offset) {
+  require @first_block <= block < @fills.size, size > 0, size >= @fills[block].used
+
+  if @needs_wiping(block, size) { @scrub(block) }
+  @fills[block].used = u16(size)
+  @blank.remove(block)
 }
 
 // Whether a block has to be wiped before zeros extend its contents to `size`. Remnants under those
@@ -256,15 +261,22 @@ fn Store.scrub(edit self, block: Size) {
   claim every n: Int { @freed.has(n) == (n != block and (old @freed).has(n)) }
   claim every n: Int { @ends.has(n) == (n != block and (old @ends).has(n)) }
 
-  used = @fills[block].used
+  size = @fills[block].used
   var kept = [u8(0); block_size]
-  kept[..used].copy_from(@contents(block))
-  @device.write(block, kept[..used])
+  kept[..size].copy_from(@contents(block))
+  @rewrite(block, kept[..size])
   @scrub_writes += 1
-  @fills[block].written = u16(nonzero_size(kept[..used]))
+}
+
+// Gives a block these contents and no remnants. Every write of a data block is made here.
+fn Store.rewrite(edit self, block: Size, contents: [u8]) {
+  require @first_block <= block < @fills.size, contents.size <= block_size
+
+  @device.write(block, contents)
+  @fills[block] = Fill { used: u16(contents.size), written: u16(nonzero_size(contents)) }
   @freed.remove(block)
   @ends.remove(block)
-  if used == 0 { @blank.add(block) }
+  if contents.is_empty() { @blank.add(block) } else { @blank.remove(block) }
 }
 
 pub fn Store.write_table(edit self, block: Size, bytes: [u8]) {
