@@ -207,17 +207,17 @@ pub fn Store.cut(edit self, block: Size, size: Offset) {
 }
 
 // Scrubs up to `max_writes` free blocks, and returns how many. Of those that hold remnants, it
-// leaves the lowest `spared`, which are the next to be allocated. Leaving any others would move the
-// file that gets them, and its links could then take more writes.
-pub fn Store.scrub_freed(edit self, max_writes: Size, spared: Size) -> Size {
+// leaves the lowest `spared_count`, which are the next to be allocated. Leaving any others would
+// move the file that gets them, and its links could then take more writes.
+pub fn Store.scrub_freed(edit self, max_writes: Size, spared_count: Size) -> Size {
   claim result <= max_writes and @keeps_contents(old self) and @keeps_tables(old self)
-  claim if result < max_writes and spared == 0 {
+  claim if result < max_writes and spared_count == 0 {
     every block: Int { not @freed.has(block) }
   }
 
   var writes = 0
-  while writes < max_writes and @freed.size > spared {
-    next = if spared == 0 { @freed.lowest() } else { @freed.highest() }
+  while writes < max_writes and @freed.size > spared_count {
+    next = if spared_count == 0 { @freed.lowest() } else { @freed.highest() }
     block = next else panic("a set with a size has a member")
     @scrub(block)
     writes += 1
@@ -226,10 +226,10 @@ pub fn Store.scrub_freed(edit self, max_writes: Size, spared: Size) -> Size {
   writes
 }
 
-// Scrubs the ends of up to `max_writes` blocks, apart from those in `spared`, and returns how many.
-pub fn Store.scrub_ends(edit self, max_writes: Size, spared: Set<Size>) -> Size {
+// Scrubs the ends of up to `max_writes` blocks, apart from `spared_blocks`, and returns how many.
+pub fn Store.scrub_ends(edit self, max_writes: Size, spared_blocks: Set<Size>) -> Size {
   claim result <= max_writes and @keeps_contents(old self) and @keeps_tables(old self)
-  claim if result < max_writes and spared.is_empty() {
+  claim if result < max_writes and spared_blocks.is_empty() {
     every block: Int { not @ends.has(block) }
   }
 
@@ -239,14 +239,14 @@ pub fn Store.scrub_ends(edit self, max_writes: Size, spared: Set<Size>) -> Size 
 
   var writes = 0, from = 0
   while writes < max_writes and @ends.first_from(from) is some(block) {
-    invariant if spared.is_empty() {
+    invariant if spared_blocks.is_empty() {
       every n: Int {
         if @ends.has(n) { n >= from }
       }
     }
 
     from = block + 1
-    if spared.has(block) { continue }
+    if spared_blocks.has(block) { continue }
     @scrub(block)
     writes += 1
   }

@@ -128,18 +128,18 @@ pub fn Table.flush(edit self, edit store: Store) {
   }
 }
 
-// Scrubs up to `max_writes` blocks, apart from those that have an entry in `spared`, and returns
-// how many.
-pub fn Table.scrub(edit self, edit store: Store, max_writes: Size, spared: [Size]) -> Size {
+// Scrubs up to `max_writes` blocks, apart from those that have one of `spared_entries`, and
+// returns how many.
+pub fn Table.scrub(edit self, edit store: Store, max_writes: Size, spared_entries: [Size]) -> Size {
   proved require @tracks(store.device) and @is_flushed()
   claim @keeps_entries(old self) and @tracks(store.device) and @is_flushed()
   claim result <= max_writes and @only_wrote_here(store, old store)
-  claim if result < max_writes and spared.is_empty() { @is_scrubbed() }
+  claim if result < max_writes and spared_entries.is_empty() { @is_scrubbed() }
 
-  spared_blocks = Set.of(spared.map(entry => @block_of(entry)))
+  spared_blocks = Set.of(spared_entries.map(entry => @block_of(entry)))
   var writes = 0, from = 0
   while writes < max_writes and @stale.first_from(from) is some(block) {
-    invariant if spared.is_empty() {
+    invariant if spared_entries.is_empty() {
       every n: Int {
         if @stale.has(n) { n >= from }
       }

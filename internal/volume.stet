@@ -22,7 +22,7 @@ pub data PlannedWrite { number: Size?, size: Size }
 // What the planned writes will overwrite or leave new remnants in: how many free blocks, which
 // blocks in use, the slots and records of which files, and whether any links.
 data Spared {
-  free_blocks: Size = 0,
+  free_block_count: Size = 0,
   ends: Set<Size> = Set(),
   slots: List<Size> = [],
   records: List<Size> = [],
@@ -351,7 +351,7 @@ pub fn Volume.scrub(edit self, max_writes: Size, planned: [PlannedWrite]) -> Int
   claim if result < max_writes and planned.is_empty() { @store.is_spotless() and @is_scrubbed() }
 
   spared = @spared_by(planned)
-  var writes = @store.scrub_freed(max_writes, spared.free_blocks)
+  var writes = @store.scrub_freed(max_writes, spared.free_block_count)
   writes += @store.scrub_ends(max_writes - writes, spared.ends)
 
   // Scrubbing the tables doesn't touch the data blocks, so they're as clean at the end as now.
@@ -386,14 +386,14 @@ fn Volume.spared_by(self, planned: [PlannedWrite]) -> Spared {
       // A save that makes the file shorter rewrites its record too.
       if write.size != file.size { spared.records.push(number) }
       if needed != file.blocks.size { spared.links = true }
-      spared.free_blocks += max(needed - file.blocks.size, 0)
+      spared.free_block_count += max(needed - file.blocks.size, 0)
 
       // The last block is either written or freed, and a freed one would be scrubbed again.
       if file.blocks.last() is some(last) { spared.ends.add(last) }
     } else {
       // If there are too few numbers for the new files, any of them may be the one that's saved.
       spared.links = true
-      spared.free_blocks += needed
+      spared.free_block_count += needed
       number = next_number else continue
       spared.slots.push(number)
       spared.records.push(number)
