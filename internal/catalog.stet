@@ -127,7 +127,7 @@ fn charge_files(edit shares: Shares, files: [File?]) fails MountError {
     file = entry else continue
     share = shares.get(file.owner) else continue
     if not file.room().fits_in(share.left) { fail :damaged }
-    shares.charge(file.owner, blocks: file.blocks.size, files: 1)
+    shares.charge(file.owner, file.room())
   }
 }
 

@@ -70,15 +70,26 @@ pub fn Shares.remove(edit self, learner: Str) {
   if @by_learner.swap_remove(learner) is some(share) { @left = @left.minus(share.left) }
 }
 
-// Takes blocks and files out of a learner's share, if they have one. Negative amounts give it back.
-pub fn Shares.charge(edit self, learner: Str, blocks: Int, files: Int) {
+// Takes room out of a learner's share, if they have one.
+pub fn Shares.charge(edit self, learner: Str, room: Room) {
   claim @only_changed(old self, learner) and @keeps_sizes(old self)
-  claim @charged(old self, learner, blocks, files)
+  claim @charged(old self, learner, room.blocks, room.files)
   claim every number: Int { @at(number) == (old self).at(number) }
 
   edit share = @by_learner.get(learner) else return
-  share.left = Room { blocks: share.left.blocks - blocks, files: share.left.files - files }
-  @left = Room { blocks: @left.blocks - blocks, files: @left.files - files }
+  share.left = share.left.minus(room)
+  @left = @left.minus(room)
+}
+
+// Gives room back to a learner's share, if they have one.
+pub fn Shares.refund(edit self, learner: Str, room: Room) {
+  claim @only_changed(old self, learner) and @keeps_sizes(old self)
+  claim @charged(old self, learner, -room.blocks, -room.files)
+  claim every number: Int { @at(number) == (old self).at(number) }
+
+  edit share = @by_learner.get(learner) else return
+  share.left = share.left.plus(room)
+  @left = @left.plus(room)
 }
 
 // The claims above are written in these terms.

@@ -206,7 +206,7 @@ pub fn Volume.create(edit self, owner: Str, name: Str) -> Size {
   mark_in_use(edit @in_use, number, true)
   proof change_file(old self, number, file, @store, @links)
   @files[number] = file
-  @shares.charge(owner, blocks: 0, files: 1)
+  @shares.charge(owner, Room { files: 1 })
   number
 }
 
@@ -230,7 +230,7 @@ pub fn Volume.write(edit self, number: Size, at: Size, bytes: [u8]) {
   if bytes.is_empty() and at <= file.size { return }
   held = file.blocks.size
   write_blocks(edit file, edit @store, edit @links, at, bytes)
-  @shares.charge(file.owner, blocks: file.blocks.size - held, files: 0)
+  @shares.charge(file.owner, Room { blocks: file.blocks.size - held })
   prove if at + bytes.size <= (old self).contents(number).size {
     @records.entry(number) == file.record()
   } by {
@@ -253,7 +253,7 @@ pub fn Volume.truncate(edit self, number: Size, size: Size) {
   if size >= file.size { return }
   held = file.blocks.size
   cut_blocks(edit file, edit @store, edit @links, size)
-  @shares.charge(file.owner, blocks: file.blocks.size - held, files: 0)
+  @shares.refund(file.owner, Room { blocks: held - file.blocks.size })
   @records.set(number, file.record())
   proof change_file(old self, number, file, @store, @links)
 }
@@ -276,7 +276,7 @@ pub fn Volume.remove(edit self, number: Size) {
     and @charged(old self, was.owner, -was.blocks.size, -1)
 
   edit file = existing(edit @files, number)
-  @shares.charge(file.owner, blocks: -file.blocks.size, files: -1)
+  @shares.refund(file.owner, file.room())
   cut_blocks(edit file, edit @store, edit @links, 0)
   @slots.abandon(number)
   @records.abandon(number)
