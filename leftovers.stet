@@ -243,7 +243,7 @@ pub fn FileSystem.give_share(edit self, learner: Str, blocks: Size, files: Size)
   if not used.fits_in(size) { fail :share_too_small }
   if not can_hold(@volume, learner, size.minus(used)) { fail :no_room_for_share }
 
-  @volume.give_share(learner, size)
+  @volume.give_share(learner, size, used)
   @volume.flush()
 }
 
@@ -258,7 +258,7 @@ pub fn FileSystem.erase(edit self, learner: Str) fails Problem {
   claim if fails :not_on_roll { not @is_on_roll(learner) and @volume.has_no_leftovers() }
 
   if @session is not none { fail :already_signed_in }
-  if @volume.shares.get(learner) is none and @volume.used_by(learner).files == 0 {
+  if @volume.shares.get(learner) is none and not @volume.has_files_of(learner) {
     // Nothing says whose a remnant is, so any of them could be this learner's.
     if @volume.has_remnants() { fail :may_have_remnants } else { fail :not_on_roll }
   }

@@ -20,12 +20,25 @@ pub fn File.room(self) -> Room { Room { blocks: @blocks.size, files: 1 } }
 
 pub fn is_owned_by(entry: File?, owner: Str) -> Bool { entry is some(file) and file.owner == owner }
 
-// Returns how much room each learner's files take, for those who have any.
-pub fn usage(files: [File?]) -> Map<Text, Room> {
+// Returns how much room each learner's files take, for those who have any. It's quicker if it's
+// asked about `only` one learner, and then it leaves the others out.
+pub fn usage(files: [File?], only: Str? = none) -> Map<Text, Room> {
+  claim every owner: Text {
+    if only is none or only == owner { is_usage_of(result.get(owner) else Room {}, files, owner) }
+  }
+
   var totals = Map<Text, Room>()
-  for entry in files {
+  for number, entry in files {
+    invariant every owner: Text {
+      if only is none or only == owner {
+        is_usage_of(totals.get(owner) else Room {}, files[..number], owner)
+      }
+    }
+
     file = entry else continue
-    totals[file.owner] = file.room().plus(totals.get(file.owner) else Room {})
+    if only is some(owner) and file.owner != owner { continue }
+    edit total = totals.get_or_insert(file.owner, Room {})
+    total = total.plus(file.room())
   }
 
   totals
@@ -261,6 +274,10 @@ pub spec fn usage_in(files: [File?], owner: Str) -> Usage {
     }),
     files: files.count(entry => entry is some(file) and file.owner == owner),
   }
+}
+
+pub spec fn is_usage_of(room: Room, files: [File?], owner: Str) -> Bool {
+  room.blocks == usage_in(files, owner).blocks and room.files == usage_in(files, owner).files
 }
 
 // Whether what's left of each share is its size, less what its learner's files use.

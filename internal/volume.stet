@@ -160,15 +160,15 @@ pub fn Volume.has_remnants(self) -> Bool {
 
 // Returns how much room a learner's files take.
 pub fn Volume.used_by(self, owner: Str) -> Room {
-  claim result.blocks == usage_in(@files, owner).blocks
-    and result.files == usage_in(@files, owner).files
+  claim catalog.is_usage_of(result, @files, owner)
 
-  var used = Room {}
-  for entry in @files {
-    if entry is some(file) and file.owner == owner { used = used.plus(file.room()) }
-  }
+  catalog.usage(@files, only: owner).get(owner) else Room {}
+}
 
-  used
+pub fn Volume.has_files_of(self, owner: Str) -> Bool {
+  claim result == (usage_in(@files, owner).files > 0)
+
+  @files.any(entry => is_owned_by(entry, owner))
 }
 
 // Returns up to `count` of a file's bytes, starting at `at`.
@@ -286,12 +286,14 @@ pub fn Volume.remove(edit self, number: Size) {
   proof change_file(old self, number, none, @store, @links)
 }
 
-// Gives a learner a share. It replaces any that they had, and keeps that one's number.
-pub fn Volume.give_share(edit self, owner: Str, size: Room) {
+// Gives a share to a learner whose files take `used`. It replaces any that they had, and keeps that
+// one's number.
+pub fn Volume.give_share(edit self, owner: Str, size: Room, used: Room) {
+  proved require catalog.is_usage_of(used, @files, owner)
   claim @shares.size_of(owner) == size and @shares.only_changed(old @shares, owner)
   claim @keeps_files(old self)
 
-  left = size.minus(@used_by(owner))
+  left = size.minus(used)
   found = @shares.get(owner)?.number else @unused_numbers.lowest()
   number = found else panic("the caller checks that a number is unused")
   @unused_numbers.remove(number)
