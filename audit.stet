@@ -3,10 +3,11 @@
 pub module
 
 import ./device { Device, block_size }
+import ./internal/budget { audit_room }
 import ./internal/catalog { Catalog }
 import ./internal/layout
 import ./internal/zeros { nonzero_size }
-import ./leftovers { FileSystem, MountError, Problem, audit_room }
+import ./leftovers { FileSystem, MountError, Problem }
 
 const tag_prefix = "AUDIT#"
 

@@ -6,6 +6,7 @@
 pub module
 
 import ./device { Device, block_size }
+import ./internal/budget { audit_room }
 import ./internal/catalog { Catalog, has_unique_names, number_of, usage_in }
 import ./internal/layout { Layout, blocks_for }
 import ./internal/room
@@ -15,9 +16,6 @@ import ./internal/volume { PlannedWrite, Volume, changed_blocks, overwritten, pa
 // The longest names that the device's format has room for, in bytes.
 pub const max_name_size = layout.max_name_size
 pub const max_learner_size = layout.max_learner_size
-
-// While anyone has a share, this is kept for the audit.
-internal const audit_room = Room { blocks: 2, files: 1 }
 
 // Sign-out scrubs this many blocks at a time, until there are none left.
 const sign_out_batch = 4096
@@ -108,7 +106,7 @@ pub type FileSystem {
 
   // There's free room for everyone to fill their share, and then for the audit.
   claim @can_spare(0, 0)
-  claim if @has_shares() and not @is_auditing { @can_spare(2, 1) }
+  claim if @has_shares() and not @is_auditing { @can_spare(audit_blocks, audit_files) }
   claim every pub method except [begin_audit, end_audit] { @is_auditing == old @is_auditing }
 
   claim every pub method { @volume.layout == old @volume.layout }
@@ -175,7 +173,7 @@ pub fn FileSystem.mount(take device: Device) -> FileSystem fails MountError {
 
   found = Catalog.read(device)
   opened = Volume.open(device, found)
-  if not set_aside(opened.shares, is_auditing: false).fits_in(opened.free_room()) { fail :damaged }
+  if budget.common_room(opened, is_auditing: false) is none { fail :damaged }
   FileSystem { volume: opened }
 }
 
@@ -241,7 +239,7 @@ pub fn FileSystem.give_share(edit self, learner: Str, blocks: Size, files: Size)
   size = Room { blocks, files }
   used = @volume.used_by(learner)
   if not used.fits_in(size) { fail :share_too_small }
-  if not can_hold(@volume, learner, size.minus(used)) { fail :no_room_for_share }
+  if not budget.can_hold(@volume, learner, size.minus(used)) { fail :no_room_for_share }
 
   @volume.give_share(learner, size, used)
   @volume.flush()
@@ -509,14 +507,13 @@ pub fn FileSystem.remove(edit self, name: Str) fails Problem {
 // Lets the turns that follow use the audit's room, and fails if there isn't that much.
 internal fn FileSystem.begin_audit(edit self) fails Problem {
   if @session is not none { fail :already_signed_in }
-  spare = @volume.free_room().minus(@volume.shares.left)
-  if spare.files < audit_room.files { fail :too_many_files }
-  if spare.blocks < audit_room.blocks { fail :no_space }
+  if not budget.can_take(@volume, Room { files: audit_room.files }) { fail :too_many_files }
+  if not budget.can_take(@volume, audit_room) { fail :no_space }
   @is_auditing = true
 }
 
 internal fn FileSystem.end_audit(edit self) {
-  if not set_aside(@volume.shares, is_auditing: false).fits_in(@volume.free_room()) {
+  if budget.common_room(@volume, is_auditing: false) is none {
     panic("each of the audit's trials gives its room back")
   }
 
@@ -576,25 +573,16 @@ fn FileSystem.share(self) -> Share? {
 
 // Returns what's left of the learner's share, or else the common room.
 fn FileSystem.room_left(self) -> Room {
-  @share()?.left else @volume.free_room().minus(set_aside(@volume.shares, @is_auditing))
-}
-
-// Returns the free room that isn't common, since it's held for the shares and the audit.
-fn set_aside(shares: Shares, is_auditing: Bool) -> Room {
-  if shares.is_empty() or is_auditing { shares.left } else { shares.left.plus(audit_room) }
-}
-
-// Whether this much free room could be held for a learner, in place of what's held for them now.
-fn can_hold(volume: Volume, learner: Str, wanted: Room) -> Bool {
-  had = volume.shares.get(learner)
-  for_others = volume.shares.left.minus(had?.left else Room {})
-  spare = volume.free_room().minus(for_others)
-  new_numbers = if had is none { 1 } else { 0 }
-  wanted.blocks + audit_room.blocks <= spare.blocks
-    and wanted.files + new_numbers + audit_room.files <= spare.files
+  if @share() is some(share) { return share.left }
+  budget.common_room(@volume, @is_auditing) else panic("no call takes more room than it's offered")
 }
 
 // The claims above are written in these terms.
+
+// The room that's promised to the audit. It's stated apart from `budget.audit_room`, so that the
+// claims would catch a slip there.
+const audit_blocks = 2
+const audit_files = 1
 
 // Who is signed in.
 pub spec fn FileSystem.learner(self) -> Text? { @session?.learner }
@@ -659,10 +647,10 @@ pub spec fn FileSystem.allows_share(self, learner: Str, blocks: Int, files: Int)
   used.blocks <= blocks
     and used.files <= files
     and if @share_of(learner) is some(had) {
-      @can_spare(blocks - had.blocks + 2, files - had.files + 1)
+      @can_spare(blocks - had.blocks + audit_blocks, files - had.files + audit_files)
     } else {
       // A new share takes a file number too.
-      @can_spare(blocks - used.blocks + 2, files - used.files + 2)
+      @can_spare(blocks - used.blocks + audit_blocks, files - used.files + audit_files + 1)
     }
 }
 
@@ -671,7 +659,7 @@ pub spec fn FileSystem.blocks_left(self) -> Int {
   if @learner() is some(learner) and @share_of(learner) is some(share) {
     share.blocks - @usage_of(learner).blocks
   } else {
-    @volume.unshared_blocks() - if @has_shares() and not @is_auditing { 2 } else { 0 }
+    @volume.unshared_blocks() - if @has_shares() and not @is_auditing { audit_blocks } else { 0 }
   }
 }
 
@@ -680,7 +668,7 @@ pub spec fn FileSystem.files_left(self) -> Int {
   if @learner() is some(learner) and @share_of(learner) is some(share) {
     share.files - @usage_of(learner).files
   } else {
-    @volume.unshared_files() - if @has_shares() and not @is_auditing { 1 } else { 0 }
+    @volume.unshared_files() - if @has_shares() and not @is_auditing { audit_files } else { 0 }
   }
 }
 
