@@ -8,13 +8,13 @@ pub module
 part leftovers_terms
 
 import ./device { Device, block_size }
-import ./internal/budget { audit_room }
+import ./internal/budget { Allowance, audit_room }
 import ./internal/catalog { Catalog, has_unique_names, number_of, usage_in }
 import ./internal/layout { Layout, blocks_for }
 import ./internal/problem { check_learner, check_name }
 import ./internal/room
-import ./internal/shares { Share, Shares }
-import ./internal/volume { PlannedWrite, Volume, changed_blocks, overwritten, part_of, resized }
+import ./internal/session { Session }
+import ./internal/volume { Volume, changed_blocks, overwritten, part_of, resized }
 
 // The longest names that the device's format has room for, in bytes.
 pub const max_name_size = layout.max_name_size
@@ -44,14 +44,6 @@ pub data Remnants {
 
 // A learner's line on the roll.
 pub data RollEntry { learner: Text, share: Room? = none, used: Room }
-
-type Session {
-  learner: Text,
-  // Files are only ever found through this, which has just this learner's.
-  numbers: Map<Text, Size>,
-  // The files that are about to be written, and how far.
-  plans: Map<Text, Size> = Map(),
-}
 
 pub type FileSystem {
   volume: Volume,
@@ -150,14 +142,14 @@ pub fn FileSystem.device(self) -> read Device { @volume.store.device }
 pub fn FileSystem.free_blocks(self) -> Int {
   claim result == @blocks_left() and result <= @volume.store.free_blocks()
 
-  @room_left().blocks
+  @allowance().left.blocks
 }
 
 // How many more files the learner can make. Between turns, it's those in the common room.
 pub fn FileSystem.free_files(self) -> Int {
   claim result == @files_left() and result <= @volume.unused_numbers.size
 
-  @room_left().files
+  @allowance().left.files
 }
 
 pub fn FileSystem.remnants(self) -> Remnants {
@@ -244,18 +236,7 @@ pub fn FileSystem.sign_in(edit self, learner: Str) fails Problem {
 
   if @session is not none { fail :already_signed_in }
   check_learner(learner)
-
-  var numbers = Map<Text, Size>()
-  for number, entry in @volume.files {
-    invariant every name: Text {
-      numbers.get(name)
-        == if number_of(@volume.files, learner, name) is some(n) and n < number { n } else { none }
-    }
-
-    if entry is some(file) and file.owner == learner { numbers[file.name] = number }
-  }
-
-  @session = Session { learner, numbers }
+  @session = Session.new(learner, @volume.files)
 }
 
 // Ends the learner's turn, if there is one, and scrubs every remnant that's left. Returns how many
@@ -282,13 +263,7 @@ pub fn FileSystem.idle(edit self, max_writes: Size) -> ignorable Int {
   claim @volume.store.keeps_contents(old @volume.store) and @keeps_files(old self)
   claim result <= max_writes and @learner() == (old self).learner()
 
-  var planned = List<PlannedWrite>()
-  if @session is some(session) {
-    planned =
-      session.plans.map((name, size) => PlannedWrite { number: session.numbers.get(name), size })
-  }
-
-  @volume.scrub(max_writes, planned)
+  @volume.scrub(max_writes, @session?.planned_writes() else [])
 }
 
 // Says that a file, which needn't exist yet, is about to be written up to `size`. Idle time then
@@ -299,12 +274,11 @@ pub fn FileSystem.idle(edit self, max_writes: Size) -> ignorable Int {
 pub fn FileSystem.plan_write(edit self, name: Str, size: Size) fails Problem {
   claim identical(@volume, old @volume) and @learner() == (old self).learner()
 
-  existing = @look_up(name)
-  check_name(name)
-  @check_space(existing, size)
-
+  allowance = @allowance()
   edit session = @session else fail :not_signed_in
-  if size == 0 { _ = session.plans.swap_remove(name) } else { session.plans[name] = size }
+  check_name(name)
+  allowance.check_blocks(@volume.blocks_to_add(session.numbers.get(name), size))
+  session.update_plan(name, :planned(size))
 }
 
 // Returns the names of the learner's files, in the order of their bytes.
@@ -321,7 +295,8 @@ pub fn FileSystem.list(self) -> List<Text> fails Problem {
 pub fn FileSystem.size(self, name: Str) -> Size fails Problem {
   claim if @file(name) is some(text) { succeeds and result == text.size } else { fails }
 
-  @volume.file(@find(name)).size
+  session = @session else fail :not_signed_in
+  @volume.file(session.find(name)).size
 }
 
 // Returns a file's bytes, or up to `count` of them starting at `at`.
@@ -333,7 +308,8 @@ pub fn FileSystem.read(self, name: Str, at: Size = 0, count: Size? = none) -> Li
     fails
   }
 
-  number = @find(name)
+  session = @session else fail :not_signed_in
+  number = session.find(name)
   @volume.read(number, at, count else @volume.file(number).size)
 }
 
@@ -354,15 +330,16 @@ pub fn FileSystem.save(edit self, name: Str, bytes: [u8]) fails Problem {
     @device().writes == before.device().writes + changed_blocks(text, bytes)
   }
 
-  existing = @look_up(name)
-  check_name(name)
-  if existing is none { @check_free_file() }
-  @check_space(existing, bytes.size)
-
+  allowance = @allowance()
   edit session = @session else fail :not_signed_in
+  check_name(name)
+  existing = session.numbers.get(name)
+  if existing is none { allowance.check_new_file() }
+  allowance.check_blocks(@volume.blocks_to_add(existing, bytes.size))
+
   number = existing else @volume.create(session.learner, name)
-  session.numbers[name] = number
-  _ = session.plans.swap_remove(name)
+  if existing is none { session.add_name(name, number) }
+  session.update_plan(name, :saved)
   @volume.truncate(number, bytes.size)
   prove @volume.gave_no_blocks(old @volume)
   @volume.write(number, 0, bytes)
@@ -388,15 +365,17 @@ pub fn FileSystem.write(edit self, name: Str, at: Size, bytes: [u8]) fails Probl
     @device().writes == before.device().writes + changed_blocks(text, overwritten(text, at, bytes))
   }
 
-  number = @find(name)
+  allowance = @allowance()
+  edit session = @session else fail :not_signed_in
+  number = session.find(name)
   if bytes.is_empty() { return }
-  @check_space(number, at + bytes.size)
+  allowance.check_blocks(@volume.blocks_to_add(number, at + bytes.size))
   @volume.write(number, at, bytes)
   prove @volume.contents(number).size == max(before.volume.contents(number).size, at + bytes.size)
   prove catalog.blocks_of(@volume.files[number]).size
     == max(catalog.blocks_of(before.volume.files[number]).size, blocks_for(at + bytes.size))
   @volume.flush()
-  @note_progress(name, at + bytes.size)
+  session.update_plan(name, :written_up_to(at + bytes.size))
 }
 
 pub fn FileSystem.append(edit self, name: Str, bytes: [u8]) fails Problem {
@@ -418,8 +397,10 @@ pub fn FileSystem.resize(edit self, name: Str, size: Size) fails Problem {
   claim if succeeds and before.file(name) is some(text) { @file(name) == resized(text, size) }
   claim @only_changed(before, [name])
 
-  number = @find(name)
-  @check_space(number, size)
+  allowance = @allowance()
+  edit session = @session else fail :not_signed_in
+  number = session.find(name)
+  allowance.check_blocks(@volume.blocks_to_add(number, size))
   if size < @volume.file(number).size {
     @volume.truncate(number, size)
     @volume.flush()
@@ -429,7 +410,7 @@ pub fn FileSystem.resize(edit self, name: Str, size: Size) fails Problem {
     // Writing nothing past a file's end just fills the gap.
     prove @volume.contents(number) == resized(before.volume.contents(number), size)
     @volume.flush()
-    @note_progress(name, size)
+    session.update_plan(name, :written_up_to(size))
   }
 }
 
@@ -448,12 +429,12 @@ pub fn FileSystem.rename(edit self, name: Str, new_name: Str) fails Problem {
   claim @only_changed(before, [name, new_name])
 
   edit session = @session else fail :not_signed_in
-  number = session.numbers.get(name) else fail :not_found
+  number = session.find(name)
   check_name(new_name)
   if new_name != name and session.numbers.has(new_name) { fail :already_exists }
 
-  _ = session.numbers.swap_remove(name)
-  session.numbers[new_name] = number
+  session.remove_name(name)
+  session.add_name(new_name, number)
   @volume.rename(number, new_name)
   @volume.flush()
 }
@@ -464,8 +445,9 @@ pub fn FileSystem.remove(edit self, name: Str) fails Problem {
   claim @file(name) is none and @only_changed(old self, [name])
 
   edit session = @session else fail :not_signed_in
-  number = session.numbers.swap_remove(name) else fail :not_found
-  _ = session.plans.swap_remove(name)
+  number = session.find(name)
+  session.remove_name(name)
+  session.update_plan(name, :removed)
   @volume.remove(number)
   @volume.flush()
 }
@@ -486,51 +468,14 @@ internal fn FileSystem.end_audit(edit self) {
   @is_auditing = false
 }
 
-// Returns the number of the learner's file with this name, if they have one.
-fn FileSystem.look_up(self, name: Str) -> Size? fails Problem {
-  session = @session else fail :not_signed_in
-  session.numbers.get(name)
-}
+// Returns the room that the learner can still take. Between turns, it's the common room.
+fn FileSystem.allowance(self) -> Allowance {
+  claim result.left.blocks == @blocks_left() and result.left.files == @files_left()
 
-fn FileSystem.find(self, name: Str) -> Size fails Problem { @look_up(name) else fail :not_found }
-
-// Ends a file's plan if a write has gone as far as was planned.
-fn FileSystem.note_progress(edit self, name: Str, end: Int) {
-  if edit @session is some(session) and session.plans.get(name) is some(size) and end >= size {
-    _ = session.plans.swap_remove(name)
-  }
-}
-
-// Fails unless there are enough blocks to grow a file, or a new one, to this size.
-fn FileSystem.check_space(self, number: Size?, size: Int) fails Problem {
-  spec had = if number is some(n) and @volume.files.get(n) is some(some(file)) {
-    file.blocks.size
-  } else {
-    0
+  if @session is some(session) and @volume.shares.get(session.learner) is some(share) {
+    return Allowance { left: share.left, is_share: true }
   }
 
-  claim succeeds == (blocks_for(size) - had <= @blocks_left())
-
-  held = if number is some(existing) { @volume.file(existing).blocks.size } else { 0 }
-  if blocks_for(size) - held <= @free_blocks() { return }
-  if @share() is none { fail :no_space } else { fail :no_space_in_share }
-}
-
-fn FileSystem.check_free_file(self) fails Problem {
-  claim succeeds == (@files_left() > 0)
-
-  if @free_files() > 0 { return }
-  if @share() is none { fail :too_many_files } else { fail :too_many_files_in_share }
-}
-
-// Returns the share of the learner who's signed in, if they have one.
-fn FileSystem.share(self) -> Share? {
-  session = try @session
-  @volume.shares.get(session.learner)
-}
-
-// Returns what's left of the learner's share, or else the common room.
-fn FileSystem.room_left(self) -> Room {
-  if @share() is some(share) { return share.left }
-  budget.common_room(@volume, @is_auditing) else panic("no call takes more room than it's offered")
+  left = budget.common_room(@volume, @is_auditing) else panic("no call takes more than is left")
+  Allowance { left, is_share: false }
 }

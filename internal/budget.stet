@@ -1,6 +1,7 @@
 // How a volume's free room is divided. Some is held for the shares, some is kept for the audit
 // while anyone has a share, and the rest is the common room. Every answer comes from `spare_room`.
 
+import ./problem { Problem }
 import ./room { Room }
 import ./volume { Volume }
 
@@ -36,4 +37,21 @@ pub fn can_hold(volume: Volume, learner: Str, wanted: Room) -> Bool {
   }
 
   spare is some(most) and wanted.fits_in(most)
+}
+
+// The room that a learner can still take, which is what's left of their share or the common room.
+pub data Allowance { left: Room, is_share: Bool }
+
+pub fn Allowance.check_blocks(self, count: Int) fails Problem {
+  claim succeeds == (count <= @left.blocks)
+
+  if count <= @left.blocks { return }
+  if @is_share { fail :no_space_in_share } else { fail :no_space }
+}
+
+pub fn Allowance.check_new_file(self) fails Problem {
+  claim succeeds == (@left.files > 0)
+
+  if @left.files > 0 { return }
+  if @is_share { fail :too_many_files_in_share } else { fail :too_many_files }
 }

@@ -171,6 +171,21 @@ pub fn Volume.has_files_of(self, owner: Str) -> Bool {
   @files.any(entry => is_owned_by(entry, owner))
 }
 
+// Returns how many blocks a file, or a new one, would gain at this size. It's below zero if the
+// file would lose some.
+pub fn Volume.blocks_to_add(self, number: Size?, size: Int) -> Int {
+  spec had = if number is some(n) and @files.get(n) is some(some(file)) {
+    file.blocks.size
+  } else {
+    0
+  }
+
+  claim result == blocks_for(size) - had
+
+  held = if number is some(known) { @file(known).blocks.size } else { 0 }
+  blocks_for(size) - held
+}
+
 // Returns up to `count` of a file's bytes, starting at `at`.
 pub fn Volume.read(self, number: Size, at: Size, count: Size) -> List<u8> {
   claim result == part_of(@contents(number), at, count)
