@@ -20,9 +20,6 @@ import ./internal/volume { Volume, changed_blocks, overwritten, part_of, resized
 pub const max_name_size = layout.max_name_size
 pub const max_learner_size = layout.max_learner_size
 
-// Sign-out scrubs this many blocks at a time, until there are none left.
-const sign_out_batch = 4096
-
 // Why a call was refused.
 pub type Problem = problem.Problem
 
@@ -116,10 +113,12 @@ pub fn FileSystem.format(take device: Device, max_files: u32) -> FileSystem fail
   claim if succeeds { result.volume.has_only_its_header() }
 
   plan = Layout.plan(u32(device.block_count()), max_files) else fail :device_too_small
-  var fs = FileSystem { volume: Volume.format(device, plan) }
-  fs.sign_out()
-  proof volume.nothing_is_left(fs.volume)
-  fs
+  var formatted = Volume.format(device, plan)
+
+  // A new volume takes all that the device held to be remnants.
+  formatted.scrub_all()
+  proof volume.nothing_is_left(formatted)
+  FileSystem { volume: formatted }
 }
 
 // Opens the file system that's on a device, with nobody signed in. It reads the whole device to
@@ -226,7 +225,7 @@ pub fn FileSystem.erase(edit self, learner: Str) fails Problem {
   @volume.remove_all(learner)
   @volume.end_share(learner)
   @volume.flush()
-  @sign_out()
+  @volume.scrub_all()
 }
 
 // Starts a learner's turn. It's up to the caller to check that they are who they say.
@@ -246,15 +245,7 @@ pub fn FileSystem.sign_out(edit self) -> ignorable Int {
   claim @volume.store.keeps_contents(old @volume.store) and @keeps_files(old self)
 
   @session = none
-  var writes = 0
-  loop {
-    made = @volume.scrub(sign_out_batch, [])
-    writes += made
-    if made < sign_out_batch {
-      proof volume.scrubbing_is_enough(@volume)
-      return writes
-    }
-  }
+  @volume.scrub_all()
 }
 
 // Call this when the computer has nothing else to do. It scrubs with at most `max_writes` writes,

@@ -16,6 +16,9 @@ import ./store { Store }
 import ./table { Table, entry_in, is_blank }
 import ./zeros { is_zeros }
 
+// `scrub_all` scrubs this many blocks at a time, until there are none left.
+const scrub_batch = 4096
+
 // A file that's about to be written up to `size`. It has no number if it doesn't exist yet.
 pub data PlannedWrite { number: Size?, size: Size }
 
@@ -391,6 +394,23 @@ pub fn Volume.scrub(edit self, max_writes: Size, planned: [PlannedWrite]) -> Int
   // Every block has the contents that it had, so every file does too.
   proof same_contents(self, old self)
   writes
+}
+
+// Scrubs every remnant, and returns how many writes that took.
+pub fn Volume.scrub_all(edit self) -> ignorable Int {
+  proved require @is_flushed()
+  claim @store.is_spotless() and @has_no_leftovers() and @is_flushed()
+  claim @store.keeps_contents(old @store) and @keeps_files(old self)
+
+  var writes = 0
+  loop {
+    made = @scrub(scrub_batch, [])
+    writes += made
+    if made < scrub_batch {
+      proof scrubbing_is_enough(self)
+      return writes
+    }
+  }
 }
 
 fn Volume.spared_by(self, planned: [PlannedWrite]) -> Spared {

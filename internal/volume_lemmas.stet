@@ -2,7 +2,7 @@
 
 part of volume
 
-pub proof fn scrubbing_is_enough(volume: Volume) {
+proof fn scrubbing_is_enough(volume: Volume) {
   require volume.is_flushed(), volume.is_scrubbed(), volume.store.is_spotless()
   claim volume.has_no_leftovers()
 
