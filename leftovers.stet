@@ -424,8 +424,7 @@ pub fn FileSystem.rename(edit self, name: Str, new_name: Str) fails Problem {
   check_name(new_name)
   if new_name != name and session.numbers.has(new_name) { fail :already_exists }
 
-  session.remove_name(name)
-  session.add_name(new_name, number)
+  session.rename(name, new_name)
   @volume.rename(number, new_name)
   @volume.flush()
 }
@@ -436,8 +435,7 @@ pub fn FileSystem.remove(edit self, name: Str) fails Problem {
   claim @file(name) is none and @only_changed(old self, [name])
 
   edit session = @session else fail :not_signed_in
-  number = session.find(name)
-  session.remove_name(name)
+  number = session.find_and_remove(name)
   session.update_plan(name, :removed)
   @volume.remove(number)
   @volume.flush()

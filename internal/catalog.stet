@@ -20,15 +20,16 @@ pub fn File.room(self) -> Room { Room { blocks: @blocks.size, files: 1 } }
 
 pub fn is_owned_by(entry: File?, owner: Str) -> Bool { entry is some(file) and file.owner == owner }
 
-// Returns how much room each learner's files take, for those who have any. It's quicker if it's
-// asked about `only` one learner, and then it leaves the others out.
-pub fn usage(files: [File?], only: Str? = none) -> Map<Text, Room> {
+// Returns how much room each learner's files take, for those who have any, or for `only` one.
+pub inline fn usage(files: [File?], only: Str? = none) -> Map<Text, Room> {
   claim every owner: Text {
     if only is none or only == owner { is_usage_of(result.get(owner) else Room {}, files, owner) }
   }
 
   var totals = Map<Text, Room>()
+  if only is some(owner) { totals[owner] = Room {} }
   for number, entry in files {
+    invariant if only is some(owner) { totals.position(owner) == 0 }
     invariant every owner: Text {
       if only is none or only == owner {
         is_usage_of(totals.get(owner) else Room {}, files[..number], owner)
@@ -37,7 +38,14 @@ pub fn usage(files: [File?], only: Str? = none) -> Map<Text, Room> {
 
     file = entry else continue
     if only is some(owner) and file.owner != owner { continue }
-    edit total = totals.get_or_insert(file.owner, Room {})
+
+    // A single total needn't be looked up for each file, which would double the time.
+    edit total = if only is none {
+      totals.get_or_insert(file.owner, Room {})
+    } else {
+      totals.value_at(0)
+    }
+
     total = total.plus(file.room())
   }
 

@@ -38,9 +38,17 @@ pub fn Session.find(self, name: Str) -> Size fails Problem {
   @numbers.get(name) else fail :not_found
 }
 
+// Finds a file as `find` does, and takes its name out in the same lookup.
+pub fn Session.find_and_remove(edit self, name: Str) -> Size fails Problem {
+  @numbers.swap_remove(name) else fail :not_found
+}
+
 pub fn Session.add_name(edit self, name: Str, number: Size) { @numbers[name] = number }
 
-pub fn Session.remove_name(edit self, name: Str) { _ = @numbers.swap_remove(name) }
+pub fn Session.rename(edit self, name: Str, new_name: Str) {
+  number = @numbers.swap_remove(name) else panic("the caller has found the file")
+  @numbers[new_name] = number
+}
 
 // Starts, keeps or ends the plan for a name. Nothing else does, except that every plan ends with
 // the session. A plan goes with the name, so a rename isn't one of the events.

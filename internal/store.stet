@@ -268,8 +268,9 @@ fn Store.scrub(edit self, block: Size) {
   @scrub_writes += 1
 }
 
-// Gives a block these contents and no remnants. Every write of a data block is made here.
-fn Store.rewrite(edit self, block: Size, contents: [u8]) {
+// Gives a block these contents and no remnants. Every write of a data block is made here, and
+// it's inline for speed.
+inline fn Store.rewrite(edit self, block: Size, contents: [u8]) {
   require @first_block <= block < @fills.size, contents.size <= block_size
 
   @device.write(block, contents)

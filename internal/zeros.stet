@@ -14,6 +14,8 @@ pub fn nonzero_size(bytes: [u8]) -> Size {
 pub fn is_zeros(bytes: [u8]) -> Bool {
   claim result == every byte in bytes { byte == 0 }
 
-  // The first byte usually settles it, which saves reading the zeros that pad a table's entry.
-  bytes.is_empty() or (bytes[0] == 0 and nonzero_size(bytes) == 0)
+  // This reads from the start, since a table's entry is padded with zeros at its end.
+  var at = 0
+  while at + 8 <= bytes.size and bytes.load_le64(at) == 0 { at += 8 }
+  bytes[at..].all(byte => byte == 0)
 }
