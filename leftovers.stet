@@ -224,8 +224,10 @@ pub fn FileSystem.erase(edit self, learner: Str) fails Problem {
   // There's just one flush, so that no block is written twice.
   @volume.remove_all(learner)
   @volume.end_share(learner)
+  prove @volume.took_no_room(old @volume)
   @volume.flush()
   @volume.scrub_all()
+  prove if @has_shares() { (old self).has_shares() }
 }
 
 // Starts a learner's turn. It's up to the caller to check that they are who they say.

@@ -14,6 +14,15 @@ const record_room = Room { files: 1 }
 // Returns what would still be free if every share were filled and `wanted` were taken too, or none
 // if that wouldn't fit. `released` is room that a share is giving up.
 fn spare_room(volume: Volume, wanted: Room, released: Room = Room {}) -> Room? {
+  spec blocks = volume.unshared_blocks() + released.blocks - wanted.blocks
+  spec files = volume.unshared_files() + released.files - wanted.files
+
+  claim if result is some(spare) {
+    spare.blocks == blocks and spare.files == files
+  } else {
+    blocks < 0 or files < 0
+  }
+
   free = volume.free_room()
   held = volume.shares.left.minus(released).plus(wanted)
   if held.fits_in(free) { free.minus(held) } else { none }

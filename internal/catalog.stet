@@ -357,7 +357,8 @@ pub proof fn has_a_name(files: [File?], owner: Str) {
   claim usage_in(files, owner).files == 0
     or any name: Text { number_of(files, owner, name) is not none }
 
-  if files.find_where(entry => is_owned_by(entry, owner)) is some(n) and files[n] is some(file) {
+  found = files.find_where(entry => entry is some(file) and file.owner == owner)
+  if found is some(n) and files[n] is some(file) {
     prove number_of(files, owner, file.name) is not none
   }
 }

@@ -43,7 +43,13 @@ pub fn Session.find_and_remove(edit self, name: Str) -> Size fails Problem {
   @numbers.swap_remove(name) else fail :not_found
 }
 
-pub fn Session.add_name(edit self, name: Str, number: Size) { @numbers[name] = number }
+pub fn Session.add_name(edit self, name: Str, number: Size) {
+  claim every other: Text {
+    @numbers.get(other) == if other == name { number } else { (old @numbers).get(other) }
+  }
+
+  @numbers[name] = number
+}
 
 pub fn Session.rename(edit self, name: Str, new_name: Str) {
   number = @numbers.swap_remove(name) else panic("the caller has found the file")
@@ -53,6 +59,8 @@ pub fn Session.rename(edit self, name: Str, new_name: Str) {
 // Starts, keeps or ends the plan for a name. Nothing else does, except that every plan ends with
 // the session. A plan goes with the name, so a rename isn't one of the events.
 pub fn Session.update_plan(edit self, name: Str, event: PlanEvent) {
+  claim @learner == old @learner and identical(@numbers, old @numbers)
+
   match event {
     :planned(0) | :saved | :removed => _ = @plans.swap_remove(name)
     :planned(size) => @plans[name] = size

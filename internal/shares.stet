@@ -45,7 +45,10 @@ pub fn Shares.put(edit self, learner: Str, share: Share) {
     @at(share.number) is none
   }
 
+  spec had = (old self).get(learner)?.left else Room {}
+
   claim @get(learner) == share and @only_changed(old self, learner)
+  claim @left.is_down_from(old @left, had.blocks - share.left.blocks, had.files - share.left.files)
   claim every number: Int {
     @at(number)
       == if number == share.number {

@@ -311,6 +311,17 @@ pub fn Volume.give_share(edit self, owner: Str, size: Room, used: Room) {
   claim @shares.size_of(owner) == size and @shares.only_changed(old @shares, owner)
   claim @keeps_files(old self)
 
+  // A share that's replaced gives back what was left of it, and a new one takes a file number.
+  claim if (old @shares).get(owner) is some(had) {
+    @took(old self, size.blocks - had.size.blocks, size.files - had.size.files)
+  } else {
+    @took(old self, size.blocks - used.blocks, size.files - used.files + 1)
+  }
+
+  prove if @shares.get(owner) is some(had) {
+    had.left.is_down_from(had.size, used.blocks, used.files) and not @unused_numbers.has(had.number)
+  }
+
   left = size.minus(used)
   found = @shares.get(owner)?.number else @unused_numbers.lowest()
   number = found else panic("the caller checks that a number is unused")
@@ -401,6 +412,7 @@ pub fn Volume.scrub_all(edit self) -> ignorable Int {
   proved require @is_flushed()
   claim @store.is_spotless() and @has_no_leftovers() and @is_flushed()
   claim @store.keeps_contents(old @store) and @keeps_files(old self)
+  claim @took_no_room(old self)
 
   var writes = 0
   loop {

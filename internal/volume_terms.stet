@@ -86,6 +86,12 @@ pub spec fn Volume.unshared_blocks(self) -> Int { @store.free_blocks() - @shares
 // The same, for file numbers.
 pub spec fn Volume.unshared_files(self) -> Int { @unused_numbers.size - @shares.left.files }
 
+// Whether just this much has come out of the unshared room.
+pub spec fn Volume.took(self, before: Volume, blocks: Int, files: Int) -> Bool {
+  @unshared_blocks() == before.unshared_blocks() - blocks
+    and @unshared_files() == before.unshared_files() - files
+}
+
 // Whether only this learner's usage has changed, and this much has come out of the unshared room
 // unless they have a share.
 pub spec fn Volume.charged(self, before: Volume, owner: Str, blocks: Int, files: Int) -> Bool {
