@@ -1,7 +1,9 @@
-import ./tests/helpers { classroom, empty_class, free_room, room, writing }
+import ./tests/helpers {
+  anns_turn, anns_turn_on_small_device, formatted, free_room, letter, room, writing,
+}
 
 test "a sweep shows each remnant where it lies" {
-  var fs = classroom()
+  var fs = anns_turn_on_small_device()
   fs.save("homework", "2 + 2 = 4. I miss home.")
   fs.save("my appeal", writing("private ", block_size + 7))
   fs.resize("homework", 11)
@@ -22,7 +24,7 @@ test "a sweep shows each remnant where it lies" {
 }
 
 test "a sweep finds a single stray byte at the edge of any place" {
-  var fs = classroom()
+  var fs = anns_turn_on_small_device()
   fs.save("a", "hello")
   (at, place) = each(
     (2 * block_size + 2, Place.directory_slot),
@@ -42,7 +44,7 @@ test "a sweep finds a single stray byte at the edge of any place" {
 }
 
 test "a sweep finds bytes where an empty file's first block would be" {
-  var fs = classroom()
+  var fs = anns_turn_on_small_device()
   fs.save("a", "")
   var image = copy fs.device().bytes
   at = 4 * block_size + 8
@@ -57,7 +59,7 @@ test "a device that can't be read doesn't pass a sweep" {
 
 // Ann has a file, and has signed out.
 fn between_turns(text: [u8]) -> FileSystem {
-  var fs = classroom()
+  var fs = anns_turn_on_small_device()
   fs.save("essay", text)
   fs.sign_out()
   fs
@@ -118,7 +120,7 @@ test "a trial that planted nothing doesn't pass" {
 }
 
 test "the audit doesn't interrupt a turn, and needs room" {
-  var busy = classroom()
+  var busy = anns_turn_on_small_device()
   expect run(edit busy) fails Problem.already_signed_in
   expect busy.list() succeeds
 
@@ -128,7 +130,7 @@ test "the audit doesn't interrupt a turn, and needs room" {
 }
 
 test "an audit that's refused leaves the remnants that were there" {
-  var fs = classroom()
+  var fs = anns_turn_on_small_device()
   fs.save("essay", writing("private ", 20 * block_size))
   fs.resize("essay", 19 * block_size)
   cut_short(edit fs, 0)
@@ -137,18 +139,9 @@ test "an audit that's refused leaves the remnants that were there" {
   expect fs.remnants().freed_blocks == 1 and fs.device().bytes == before
 }
 
-// Returns a device of 30 blocks, where Ann has saved a file and is still signed in.
-fn with_letter(text: [u8]) -> FileSystem {
-  var fs = FileSystem.format(Device.new(30), 8)
-  fs.sign_in("ann")
-  fs.save("letter", text)
-  fs
-}
-
-const letter = "Dear Maya, I miss you."
-
 test "the audit fails a device where a deleted letter outlasted a restart" {
-  var fs = with_letter(letter)
+  var fs = anns_turn(blocks: 30, max_files: 8)
+  fs.save("letter", letter)
   fs.remove("letter")
   fs = FileSystem.mount(fs.device())
   found = sweep(fs.device())
@@ -168,13 +161,14 @@ test "the audit fails a device where a deleted letter outlasted a restart" {
     """
 
   expect sweep(fs.device()).is_empty()
-  var never_used = FileSystem.format(Device.new(30), 8)
+  var never_used = formatted(blocks: 30, max_files: 8)
   second = run(edit fs)
   expect second.passed() and "{second}" == "{run(edit never_used)}"
 }
 
 test "the audit lists what was cut from a file before a restart, and keeps the rest" {
-  var fs = with_letter(writing("p", 2500))
+  var fs = anns_turn(blocks: 30, max_files: 8)
+  fs.save("letter", writing("p", 2500))
   fs.resize("letter", 10)
   fs = FileSystem.mount(fs.device())
   report = run(edit fs)
@@ -187,7 +181,8 @@ test "the audit lists what was cut from a file before a restart, and keeps the r
 }
 
 test "the audit passes a device that was formatted again, with or without a sign-out" {
-  var fs = with_letter(letter)
+  var fs = anns_turn(blocks: 30, max_files: 8)
+  fs.save("letter", letter)
   fs.sign_out()
   fs = FileSystem.format(fs.device(), 8)
   if each(false, true) { fs.sign_out() }
@@ -196,7 +191,8 @@ test "the audit passes a device that was formatted again, with or without a sign
 }
 
 test "an old remnant that looks like the audit's marks doesn't count against a trial" {
-  var fs = with_letter(writing("AUDIT#0-0AUDIT#0-1AUDIT#0-2AUDIT#0-3", 5000))
+  var fs = anns_turn(blocks: 30, max_files: 8)
+  fs.save("letter", writing("AUDIT#0-0AUDIT#0-1AUDIT#0-2AUDIT#0-3", 5000))
   fs.remove("letter")
   fs = FileSystem.mount(fs.device())
   report = run(edit fs)
@@ -205,7 +201,7 @@ test "an old remnant that looks like the audit's marks doesn't count against a t
 }
 
 test "a learner who has one of the audit's names can't use its room, or lose their own" {
-  var fs = empty_class()
+  var fs = formatted()
   learner = each("AUDIT#0-auditor", "AUDIT#0-3")
   fs.give_share(each(learner, "bo"), 0, 0)
   fs.give_share("ann", 30, 13)

@@ -1,9 +1,9 @@
 // The rules in proved.stet say nothing of a call that's refused, so this shows that each can apply.
 
-import ./tests/helpers { classroom, the_class, writing }
+import ./tests/helpers { anns_turn_on_small_device, formatted_with_shares, writing }
 
 test "each rule runs to its end on a device with remnants" {
-  var fs = classroom()
+  var fs = anns_turn_on_small_device()
   fs.save("diary", writing("secret ", 5000))
   fs.resize("diary", 10)
   expect saving_a_file_as_it_is_writes_nothing(edit fs, "diary")
@@ -16,7 +16,7 @@ test "each rule runs to its end on a device with remnants" {
 }
 
 test "only a share hides what others use" {
-  var fs = the_class()
+  var fs = formatted_with_shares()
   expect a_share_hides_what_others_use(edit fs, each("bo", "cy"), "ann", "sums", "7 x 8 = 56")
   expect not a_share_hides_what_others_use(edit fs, "di", "cy", "sums", "7 x 8 = 56")
 }

@@ -1,8 +1,8 @@
 import ../device { block_size }
-import ./helpers { classroom, writing, zeros }
+import ./helpers { anns_turn_on_small_device, writing, zeros }
 
 test "a write changes only the bytes that it covers" {
-  var fs = classroom(), text = writing("abcdefg", 3000)
+  var fs = anns_turn_on_small_device(), text = writing("abcdefg", 3000)
   fs.save("essay", text)
   at = each(0, 1, block_size - 1, block_size, 1900)
   patch = writing("XYZ", each(1, block_size, 1100))
@@ -12,14 +12,14 @@ test "a write changes only the bytes that it covers" {
 }
 
 test "appends add up" {
-  var fs = classroom()
+  var fs = anns_turn_on_small_device()
   fs.save("log", "")
   for _ in 0..300 { fs.append("log", "a line.") }
   expect fs.read("log") == writing("a line.", 2100)
 }
 
 test "a file that's cut short and extended again reveals zeros" {
-  var fs = classroom()
+  var fs = anns_turn_on_small_device()
 
   // With 20 blocks of secrets, there's no blank block to extend the file into.
   fs.save("diary", writing("secret", each(3000, 20 * block_size)))
@@ -37,14 +37,14 @@ test "a file that's cut short and extended again reveals zeros" {
 }
 
 test "a write of no bytes doesn't extend a file" {
-  var fs = classroom()
+  var fs = anns_turn_on_small_device()
   fs.save("essay", "abc")
   fs.write("essay", 1 << 40, "")
   expect fs.read("essay") == "abc".bytes
 }
 
 test "a file can't grow past the free blocks" {
-  var fs = classroom()
+  var fs = anns_turn_on_small_device()
   fs.save("essay", "abc")
   size = each(20 * block_size + 1, 1 << 56)
   expect fs.resize("essay", size) fails :no_space
@@ -54,7 +54,7 @@ test "a file can't grow past the free blocks" {
 }
 
 test "renaming keeps the contents, and writes over the old name" {
-  var fs = classroom()
+  var fs = anns_turn_on_small_device()
   fs.save("letter to my sister", "hello")
   fs.rename("letter to my sister", "note")
   expect fs.list() == ["note"] and fs.read("note") == "hello".bytes
@@ -62,7 +62,7 @@ test "renaming keeps the contents, and writes over the old name" {
 }
 
 test "renaming never replaces another file" {
-  var fs = classroom()
+  var fs = anns_turn_on_small_device()
   fs.save("a", "1")
   fs.save("b", "2")
   expect fs.rename("a", "b") fails :already_exists

@@ -2,21 +2,22 @@ import ../audit
 import ../device { Device, block_size }
 import ../leftovers { FileSystem, Problem, Remnants, RollEntry }
 import ./helpers {
-  changed_blocks, empty_class, free_room, restarted, room, save_as, the_class, writing,
+  differing_blocks, formatted, formatted_with_shares, free_room, letter, restarted, room, save_as,
+  writing,
 }
 
 // Erases a learner, and checks that it leaves no remnant, with one write for each changed block.
 fn erase_and_check(edit fs: FileSystem, learner: Str) {
   before = copy fs.device()
   fs.erase(learner)
-  expect fs.device().writes == before.writes + changed_blocks(before, fs.device())
+  expect fs.device().writes == before.writes + differing_blocks(before, fs.device())
   expect not fs.device().bytes.contains(learner)
   expect audit.sweep(fs.device()).is_empty() and fs.remnants() == Remnants {}
 }
 
 test "erasing a learner leaves the device as if they had never used it" {
   // With this many files, each table of names or records takes several blocks.
-  var fs = FileSystem.format(Device.new(400), 100)
+  var fs = formatted(blocks: 400, max_files: 100)
   save_as(edit fs, "bo", "sums", "7 x 8 = 56")
   without_ann = copy fs.device().bytes
   for n in 0..99 {
@@ -28,7 +29,7 @@ test "erasing a learner leaves the device as if they had never used it" {
 }
 
 test "erasing takes a learner's share too, and leaves the others' as they were" {
-  var fs = the_class()
+  var fs = formatted_with_shares()
   save_as(edit fs, "ann", "letter", "Dear Maya")
   save_as(edit fs, "ann", "diary", writing("secret ", 2500))
   save_as(edit fs, "bo", "sums", "7 x 8 = 56")
@@ -42,11 +43,11 @@ test "erasing takes a learner's share too, and leaves the others' as they were" 
 
   expect fs.erase("ann") fails :not_on_roll
   erase_and_check(edit fs, "bo")
-  expect fs.device().sealed() == empty_class().device().sealed()
+  expect fs.device().sealed() == formatted().device().sealed()
 }
 
 test "an erased learner starts again with nothing, even if their last turn was cut short" {
-  var fs = the_class()
+  var fs = formatted_with_shares()
   fs.sign_in("ann")
   fs.save("letter", "Dear Maya")
   fs.remove("letter")
@@ -59,7 +60,7 @@ test "an erased learner starts again with nothing, even if their last turn was c
 }
 
 test "erasing scrubs what others left before a restart, unless it's refused" {
-  var fs = empty_class()
+  var fs = formatted()
   save_as(edit fs, "ann", "letter", "Dear Maya")
   fs.sign_in("bo")
   fs.save("sums", "7 x 8 = 56")
@@ -68,7 +69,7 @@ test "erasing scrubs what others left before a restart, unless it's refused" {
   expect fs.erase(each("bo", "Ann", "", "a".repeat(52))) fails :may_have_remnants
   expect fs.device().writes == 0 and fs.device().bytes.contains("sums")
   erase_and_check(edit fs, "ann")
-  expect fs.device().bytes == empty_class().device().bytes
+  expect fs.device().bytes == formatted().device().bytes
 }
 
 fn answer_to_erasing(edit fs: FileSystem, learner: Str) -> Text {
@@ -77,9 +78,9 @@ fn answer_to_erasing(edit fs: FileSystem, learner: Str) -> Text {
 }
 
 test "erasing doesn't say that there's no such learner, while their writing may be there" {
-  var fs = empty_class()
+  var fs = formatted()
   fs.sign_in("annabel")
-  fs.save("letter", "Dear Maya, I miss you.")
+  fs.save("letter", letter)
   fs.remove("letter")
   fs = restarted(fs)
   learner = each("annabel", "bo", "")
@@ -91,7 +92,7 @@ test "erasing doesn't say that there's no such learner, while their writing may 
 }
 
 test "one byte of any kind of remnant may be that of a learner who isn't on the roll" {
-  var fs = empty_class()
+  var fs = formatted()
   save_as(edit fs, "bo", "sums", "7 x 8 = 56")
 
   // These are the blocks of the slots, the records, the links and Bo's sums, and then a free one.
@@ -104,7 +105,7 @@ test "one byte of any kind of remnant may be that of a learner who isn't on the 
 }
 
 test "nobody can be erased during a turn" {
-  var fs = empty_class()
+  var fs = formatted()
   save_as(edit fs, "ann", "letter", "Dear Maya")
   fs.sign_in(each("ann", "bo"))
   if each(false, true) {

@@ -1,9 +1,9 @@
 import ../device { Device, block_size }
 import ../leftovers { FileSystem, max_learner_size, max_name_size }
-import ./helpers { classroom, writing }
+import ./helpers { anns_turn_on_small_device, formatted, writing }
 
 test "a file reads back as it was last saved" {
-  var fs = classroom()
+  var fs = anns_turn_on_small_device()
   fs.save("essay", writing("first draft ", each(0, 5, block_size, 3000)))
   text = writing("second try ", each(0, 1, block_size - 1, block_size, block_size + 1, 5000))
   fs.save("essay", text)
@@ -12,7 +12,7 @@ test "a file reads back as it was last saved" {
 }
 
 test "a read stops at the file's end" {
-  var fs = classroom()
+  var fs = anns_turn_on_small_device()
   text = writing("abcdefg", 2500)
   fs.save("essay", text)
   expect fs.read("essay", 1000, 1100) == text[1000..2100]
@@ -21,7 +21,7 @@ test "a read stops at the file's end" {
 }
 
 test "a removed file is gone, and its blocks are free" {
-  var fs = classroom()
+  var fs = anns_turn_on_small_device()
   for name in ["c", "a", "b"] { fs.save(name, writing(name, 2000)) }
   fs.remove("a")
   expect fs.list() == ["b", "c"] and fs.free_blocks() == 16
@@ -30,7 +30,7 @@ test "a removed file is gone, and its blocks are free" {
 }
 
 test "learners only reach their own files, even by the same name" {
-  var fs = classroom()
+  var fs = anns_turn_on_small_device()
   fs.save("diary", "ann's")
   expect fs.sign_in("bo") fails :already_signed_in
   fs.sign_out()
@@ -55,7 +55,7 @@ test "learners only reach their own files, even by the same name" {
 }
 
 test "names can be as long as the format allows, and no longer" {
-  var fs = FileSystem.format(Device.new(10), 4)
+  var fs = formatted(blocks: 10, max_files: 4)
   expect fs.sign_in(each("", "x".repeat(max_learner_size + 1))) fails :bad_learner
   fs.sign_in("x".repeat(max_learner_size))
   expect fs.save(each("", "x".repeat(max_name_size + 1)), "") fails :bad_name
@@ -63,7 +63,7 @@ test "names can be as long as the format allows, and no longer" {
 }
 
 test "a save that doesn't fit changes nothing" {
-  var fs = classroom()
+  var fs = anns_turn_on_small_device()
   fs.save("essay", writing("kept", 19 * block_size))
   writes = fs.device().writes
   expect fs.save("essay", writing("lost", 20 * block_size + 1)) fails :no_space
@@ -73,7 +73,7 @@ test "a save that doesn't fit changes nothing" {
 }
 
 test "there can be max_files files" {
-  var fs = classroom()
+  var fs = anns_turn_on_small_device()
   for n in 0..8 { fs.save("{n}", "x") }
   expect fs.save("8", "x") fails :too_many_files
   expect fs.save("7", "y") succeeds

@@ -1,31 +1,31 @@
 import ../audit
 import ../device { Device, block_size }
 import ../leftovers { FileSystem, Remnants }
-import ./helpers { empty_class, save_as, writing, zeros }
+import ./helpers { formatted, letter, save_as, writing, zeros }
 
 test "formatting a used device leaves nobody's name or writing" {
-  var used = empty_class()
-  save_as(edit used, "annabel", "letter", "Dear Maya, I miss you.")
+  var used = formatted()
+  save_as(edit used, "annabel", "letter", letter)
   var fs = FileSystem.format(used.device(), 16)
   for text in ["annabel", "letter", "Maya"] { expect not fs.device().sealed().contains(text) }
   expect fs.device().writes == used.device().writes + 5 and fs.scrub_writes() == 3
-  expect fs.device().bytes == empty_class().device().bytes and fs.remnants() == Remnants {}
+  expect fs.device().bytes == formatted().device().bytes and fs.remnants() == Remnants {}
   expect fs.sign_out() == 0 and audit.run(edit fs).passed()
 }
 
 test "formatting a used device for fewer files leaves it like a new one" {
-  var used = empty_class()
-  save_as(edit used, "annabel", "letter", "Dear Maya, I miss you.")
+  var used = formatted()
+  save_as(edit used, "annabel", "letter", letter)
   fs = FileSystem.format(used.device(), 4)
   expect fs.device().writes == used.device().writes + 5 and fs.scrub_writes() == 3
   expect fs.free_blocks() == 35 and fs.free_files() == 4
-  expect fs.device().bytes == FileSystem.format(Device.new(40), 4).device().bytes
+  expect fs.device().bytes == formatted(max_files: 4).device().bytes
 }
 
 test "formatting a device that has something in every block writes each once" {
   fs = FileSystem.format(Device.from_image(writing("S", 40 * block_size)), 16)
   expect fs.device().writes == 40 and fs.scrub_writes() == 38
-  expect fs.device().bytes == empty_class().device().bytes
+  expect fs.device().bytes == formatted().device().bytes
 }
 
 test "formatting writes just the header and the blocks that held something" (strays: List<u16>) {

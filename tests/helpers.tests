@@ -1,23 +1,32 @@
-import ../device { Device }
-import ../leftovers { FileSystem, Room }
+// What more than one file of tests uses.
 
-// Returns a file system with 8 files and 20 data blocks, where Ann is signed in.
-pub fn classroom() -> FileSystem {
-  var fs = FileSystem.format(Device.new(26), 8)
-  fs.sign_in("ann")
-  fs
+import ../device { BlockCount, Device }
+import ../leftovers { FileSystem, Problem, Room }
+
+pub const letter = "Dear Maya, I miss you."
+
+// Returns a new file system, where nobody is signed in. The usual one has 32 blocks for contents.
+pub fn formatted(blocks: BlockCount = 40, max_files: u32 = 16) -> FileSystem {
+  FileSystem.format(Device.new(blocks), max_files)
 }
 
-// Returns a file system with 16 files and 32 data blocks, where nobody is signed in.
-pub fn empty_class() -> FileSystem { FileSystem.format(Device.new(40), 16) }
-
-// The same, once Bo and Ann have shares. That leaves a common room of 8 blocks and 6 files.
-pub fn the_class() -> FileSystem {
-  var fs = empty_class()
+// The usual one, once Bo and Ann have shares. That leaves a common room of 8 blocks and 6 files.
+pub fn formatted_with_shares() -> FileSystem {
+  var fs = formatted()
   fs.give_share("bo", blocks: 10, files: 3)
   fs.give_share("ann", blocks: 12, files: 4)
   fs
 }
+
+// Returns a new file system, where Ann is signed in.
+pub fn anns_turn(blocks: BlockCount = 40, max_files: u32 = 16) -> FileSystem {
+  var fs = formatted(blocks, max_files)
+  fs.sign_in("ann")
+  fs
+}
+
+// The same, with only 20 blocks for contents and 8 files, so that it's easy to fill.
+pub fn anns_turn_on_small_device() -> FileSystem { anns_turn(blocks: 26, max_files: 8) }
 
 // Takes a whole turn, to save one file.
 pub fn save_as(edit fs: FileSystem, learner: Str, name: Str, bytes: [u8]) {
@@ -26,17 +35,32 @@ pub fn save_as(edit fs: FileSystem, learner: Str, name: Str, bytes: [u8]) {
   fs.sign_out()
 }
 
+// Returns the file system as it would be after a restart, from a sealed copy.
 pub fn restarted(fs: FileSystem) -> FileSystem {
   FileSystem.mount(Device.from_sealed(fs.device().sealed()))
 }
 
-pub fn changed_blocks(before: Device, after: Device) -> Int {
-  var changed = 0
+// Returns how many writes a call makes.
+pub fn writes_for(edit fs: FileSystem, call: fn(edit FileSystem) fails Problem) -> Int {
+  before = fs.device().writes
+  call(edit fs)
+  fs.device().writes - before
+}
+
+// Returns why a call was refused, or none if it wasn't.
+pub fn refusal(attempt: fn() fails Problem) -> Problem? {
+  attempt() catch problem { return problem }
+  none
+}
+
+// Returns how many of a device's blocks have other bytes than they had, the tables' included.
+pub fn differing_blocks(before: Device, after: Device) -> Int {
+  var count = 0
   for block in 0..before.block_count() {
-    if after.read(block) != before.read(block) { changed += 1 }
+    if after.read(block) != before.read(block) { count += 1 }
   }
 
-  changed
+  count
 }
 
 pub fn room(blocks: Size, files: Size) -> Room { Room { blocks, files } }

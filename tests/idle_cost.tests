@@ -2,26 +2,24 @@
 // links, so what a save costs depends on which blocks it's given.
 
 import random
-import ../device { Device, block_size }
+import ../device { block_size }
 import ../leftovers { FileSystem }
-
-fn text_of(size: Size) -> List<u8> { List.filled(size, u8('x')) }
+import ./helpers { anns_turn, writing }
 
 // Returns a device of 1,024 blocks, where Ann has saved files of these sizes and is signed in.
 fn with_files(files: [(Text, Size)]) -> FileSystem {
-  var fs = FileSystem.format(Device.new(1024), 64)
-  fs.sign_in("ann")
-  for (name, size) in files { fs.save(name, text_of(size)) }
+  var fs = anns_turn(blocks: 1024, max_files: 64)
+  for (name, size) in files { fs.save(name, writing("x", size)) }
   fs
 }
 
 // Plans the saves, makes each after some idle time, and signs out. Returns the writes that took.
-fn writes_for(take fs: FileSystem, saves: [(Text, Size)], idle_writes: Size) -> Int {
+fn cost_of_saves(take fs: FileSystem, saves: [(Text, Size)], idle_writes: Size) -> Int {
   before = fs.device().writes
   for (name, size) in saves.sorted() { fs.plan_write(name, size) }
   for (name, size) in saves {
     fs.idle(idle_writes)
-    fs.save(name, text_of(size))
+    fs.save(name, writing("x", size))
   }
 
   fs.sign_out()
@@ -31,7 +29,7 @@ fn writes_for(take fs: FileSystem, saves: [(Text, Size)], idle_writes: Size) -> 
 test "idle time doesn't scatter a new file that was planned" {
   var fs = with_files([("draft", 2048), ("book", 300_000), ("note 1", 3), ("note 2", 3)])
   for name in ["draft", "note 1", "note 2"] { fs.remove(name) }
-  expect writes_for(fs, [("final", 2048)], each(0, 1, 2, 3, 99)) == 8
+  expect cost_of_saves(fs, [("final", 2048)], each(0, 1, 2, 3, 99)) == 8
 }
 
 test "idle time doesn't scatter the blocks that a file was planned to gain" {
@@ -45,7 +43,7 @@ test "idle time doesn't scatter the blocks that a file was planned to gain" {
   ])
 
   for name in ["draft", "note 1", "note 2"] { fs.remove(name) }
-  expect writes_for(fs, [("essay", 3072)], each(0, 1, 2, 3, 99)) == 8
+  expect cost_of_saves(fs, [("essay", 3072)], each(0, 1, 2, 3, 99)) == 8
 }
 
 // Most files are small, and a few large ones keep them far apart.
@@ -55,10 +53,9 @@ fn random_size(edit rng: random.Rng) -> Size {
 
 // Returns a device with up to six blocks of links, and with remnants scattered among Ann's files.
 fn fragmented(edit rng: random.Rng, names: [Text]) -> FileSystem {
-  var fs = FileSystem.format(Device.new(30 + rng.below(1500)), u32(names.size))
-  fs.sign_in("ann")
+  var fs = anns_turn(blocks: 30 + rng.below(1500), max_files: u32(names.size))
   for name in names {
-    fs.save(name, text_of(random_size(edit rng))) catch :no_space {}
+    fs.save(name, writing("x", random_size(edit rng))) catch :no_space {}
   }
 
   for name in fs.list() {
@@ -81,9 +78,9 @@ test "idle time adds no write to planned saves, in any order, on any size of dev
     most = fs.free_blocks() / count * block_size
     if most == 0 { return }
     saves = names[..count].map(name => (name, Size(min(random_size(edit rng), most))))
-    without_idle_time = writes_for(fs, saves, 0)
+    without_idle_time = cost_of_saves(fs, saves, 0)
     for idle_writes in [1 + rng.below(8), fs.device().block_count()] {
-      expect writes_for(fs, saves, idle_writes) <= without_idle_time
+      expect cost_of_saves(fs, saves, idle_writes) <= without_idle_time
     }
   }
 }

@@ -1,22 +1,19 @@
 // What a refusal says to the person who reads it.
 
 import ../leftovers { Problem }
-import ./helpers { empty_class }
+import ./helpers { formatted, letter, refusal }
 
-fn message_of(attempt: fn() fails Problem) -> Text? {
-  attempt() catch problem { return "{problem}" }
-  none
-}
+fn message_of(attempt: fn() fails Problem) -> Text? { refusal(attempt).map(problem => "{problem}") }
 
 test "a refused name or share says what's wrong with it" {
-  var fs = empty_class()
+  var fs = formatted()
   expect message_of(() => fs.sign_in("")) == "a learner's name has to be 1 to 51 bytes long"
   expect message_of(() => fs.give_share("ann", 31, 1))
     == "the device doesn't have enough room for that share"
 
   fs.sign_in("ann")
   expect message_of(() => fs.save("", "x")) == "a file's name has to be 1 to 255 bytes long"
-  fs.save("letter", "Dear Maya, I miss you.")
+  fs.save("letter", letter)
   fs.sign_out()
   expect message_of(() => fs.give_share("ann", 0, 1))
     == "that share is less than the learner already uses"

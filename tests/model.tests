@@ -5,7 +5,7 @@ import ../audit
 import ../device { Device, block_size }
 import ../internal/catalog { Catalog }
 import ../leftovers { FileSystem, Problem, Remnants, RollEntry, Room }
-import ./helpers { changed_blocks, restarted }
+import ./helpers { differing_blocks, refusal, restarted }
 
 type Learner = annabel | bo | cy
 type Name = diary | letter_to_my_daughter | poem
@@ -239,7 +239,7 @@ fn compare_task(edit fs: FileSystem, edit model: Model, task: Task) {
   has_remnants = not sweep(fs).is_empty()
   refused = refusal(() => do_task(edit fs, task))
   expect refused == refusal(() => model.do_task(task, has_remnants))
-  expect fs.device().writes == before.writes + changed_blocks(before, fs.device())
+  expect fs.device().writes == before.writes + differing_blocks(before, fs.device())
   if refused is not none {
     expect fs.device().writes == before.writes
   } else if task is :erase(_) {
@@ -467,11 +467,6 @@ fn check_writes(before: FileSystem, fs: FileSystem, was: List<u8>?, model: Model
   entries = if was is none { 3 } else if text.size != old_text.size { 1 } else { 0 }
   expect fs.scrub_writes() == before.scrub_writes() + wiped
   expect fs.device().writes == before.device().writes + changed + wiped + entries + link_blocks.size
-}
-
-fn refusal(attempt: fn() fails Problem) -> Problem? {
-  attempt() catch problem { return problem }
-  none
 }
 
 fn compare_step(edit fs: FileSystem, edit model: Model, step: Step, number: Int) {

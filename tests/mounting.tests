@@ -1,9 +1,9 @@
 import ../audit
 import ../device { Device, block_size }
 import ../leftovers { FileSystem, Remnants, max_learner_size, max_name_size }
-import ./helpers { classroom, empty_class, restarted, writing, zeros }
+import ./helpers { anns_turn_on_small_device, formatted, letter, restarted, writing, zeros }
 
-// Where the classroom's tables start. Its data starts at block 6.
+// Where the small device's tables start. Its data starts at block 6.
 const in_use = 1 * block_size
 const slots = 2 * block_size
 const records = 4 * block_size
@@ -11,7 +11,7 @@ const links = 5 * block_size
 
 // Returns a device where "a" has blocks 6 and 7, and "b" has block 8.
 fn image() -> List<u8> {
-  var fs = classroom()
+  var fs = anns_turn_on_small_device()
   fs.save("a", writing("first ", 2000))
   fs.save("b", "second")
   fs.device().bytes
@@ -27,7 +27,7 @@ test "files are still there after a restart" {
 }
 
 fn check_restart(learner: Str, name: Str, bytes: [u8]) {
-  var fs = FileSystem.format(Device.new(100), 8)
+  var fs = formatted(blocks: 100, max_files: 8)
   fs.sign_in(learner)
   fs.save(name, bytes)
   fs = FileSystem.mount(fs.device())
@@ -59,7 +59,7 @@ test "a file whose size takes more than two bytes is the same after a restart" {
 }
 
 test "a turn that ended without a sign-out leaves nothing for the next learner" {
-  var before = classroom()
+  var before = anns_turn_on_small_device()
   before.save("diary", writing("secret ", 20 * block_size))
   before.resize("diary", 3)
 
@@ -75,30 +75,30 @@ test "a turn that ended without a sign-out leaves nothing for the next learner" 
 }
 
 test "signing in after a restart doesn't scrub, and the next sign-out does" {
-  var fs = empty_class()
+  var fs = formatted()
   fs.sign_in("annabel")
-  fs.save("letter", "Dear Maya, I miss you.")
+  fs.save("letter", letter)
   fs.remove("letter")
   fs = restarted(fs)
   fs.sign_in("bo")
   expect fs.device().writes == 0 and fs.list().is_empty()
-  expect fs.device().bytes.contains("Dear Maya, I miss you.")
+  expect fs.device().bytes.contains(letter)
   expect fs.sign_out() == 3 and not fs.device().bytes.contains("Maya")
 }
 
 test "a second-hand device that an earlier version formatted is scrubbed at sign-out" {
   // It only wrote the header and the bits.
   var bytes = writing("old owner ", 26 * block_size)
-  bytes[..slots].copy_from(classroom().device().bytes[..slots])
+  bytes[..slots].copy_from(anns_turn_on_small_device().device().bytes[..slots])
   var fs = mount_image(bytes)
   expect fs.device().writes == 0
   check_remnants(fs)
   expect fs.sign_out() == 24
-  expect fs.device().bytes == classroom().device().bytes
+  expect fs.device().bytes == anns_turn_on_small_device().device().bytes
 }
 
 test "formatting a blank device writes only its header" {
-  expect FileSystem.format(Device.new(26), 8).device().writes == 1
+  expect formatted(blocks: 26, max_files: 8).device().writes == 1
 }
 
 test "a device that was never formatted is refused" {

@@ -1,10 +1,10 @@
-import ../device { Device, block_size }
+import ../device { block_size }
 import ../leftovers { FileSystem, Remnants }
-import ./helpers { classroom, empty_class, writing }
+import ./helpers { anns_turn, anns_turn_on_small_device, letter, writes_for, writing }
 
 // Leaves remnants in 10 data blocks and 3 table blocks.
 fn after_removing_a_draft() -> FileSystem {
-  var fs = classroom()
+  var fs = anns_turn_on_small_device()
   fs.save("draft", writing("private ", 10 * block_size))
   fs.remove("draft")
   fs
@@ -20,7 +20,7 @@ test "idle time skips what a planned file will overwrite, and scrubs the rest" {
 }
 
 test "an editor that rewrites a file in pieces causes no scrubbing" {
-  var fs = classroom()
+  var fs = anns_turn_on_small_device()
   fs.save("essay", writing("private ", 5000))
   fs.plan_write("essay", 5000)
   fs.resize("essay", each(0, 500))
@@ -41,7 +41,7 @@ test "two plans add up" {
 }
 
 test "a plan spares only the table blocks that it will write" {
-  var fs = classroom()
+  var fs = anns_turn_on_small_device()
   for n in 0..8 { fs.save("note {n}", "") }
   for n in 0..8 { fs.remove("note {n}") }
   fs.plan_write("new", 1)
@@ -49,7 +49,7 @@ test "a plan spares only the table blocks that it will write" {
 }
 
 test "each new file that's planned spares a slot of its own" {
-  var fs = classroom()
+  var fs = anns_turn_on_small_device()
   for n in 0..8 { fs.save("note {n}", "") }
   for n in 0..8 { fs.remove("note {n}") }
 
@@ -71,7 +71,7 @@ test "either of two planned files may be the one that gets the last file number"
 }
 
 test "a plan to grow a file spares its last block and its record's block" {
-  var fs = classroom()
+  var fs = anns_turn_on_small_device()
   fs.save("essay", writing("private ", 1000))
   fs.save("other", "")
   fs.resize("essay", 500)
@@ -83,8 +83,7 @@ test "a plan to grow a file spares its last block and its record's block" {
 }
 
 test "a plan to make a file shorter spares its record's block" {
-  var fs = FileSystem.format(Device.new(60), 8)
-  fs.sign_in("ann")
+  var fs = anns_turn(blocks: 60, max_files: 8)
   fs.save("f", writing("private ", each(900, 3000)))
   fs.save("g", "")
   fs.remove("g")
@@ -95,7 +94,7 @@ test "a plan to make a file shorter spares its record's block" {
 }
 
 test "a block that one planned save frees and another overwrites isn't scrubbed" {
-  var fs = classroom()
+  var fs = anns_turn_on_small_device()
   fs.save("essay", writing("private ", 3000))
   fs.resize("essay", 2500)
   fs.plan_write("essay", 500)
@@ -108,7 +107,7 @@ test "a block that one planned save frees and another overwrites isn't scrubbed"
 }
 
 test "a plan to make a file shorter gets no block scrubbed twice" {
-  var fs = classroom()
+  var fs = anns_turn_on_small_device()
   fs.save("essay", writing("private ", 4000))
   fs.resize("essay", 2500)
   fs.plan_write("essay", 500)
@@ -121,7 +120,7 @@ test "a plan to make a file shorter gets no block scrubbed twice" {
 }
 
 test "a plan that keeps a file's size doesn't spare its record's block" {
-  var fs = classroom()
+  var fs = anns_turn_on_small_device()
   fs.save("f", writing("private ", 900))
   fs.save("g", "")
   fs.remove("g")
@@ -148,7 +147,7 @@ test "a plan to grow a file spares only as many free blocks as it adds" {
 }
 
 test "a plan that stops short of a file's last block spares that block's end until it's written" {
-  var fs = classroom()
+  var fs = anns_turn_on_small_device()
   fs.save("essay", writing("private ", 3000))
   fs.resize("essay", 2500)
   fs.plan_write("essay", 2 * block_size)
@@ -159,7 +158,7 @@ test "a plan that stops short of a file's last block spares that block's end unt
 }
 
 test "planned files spare the slots that they'll get, when others are in use between them" {
-  var fs = classroom()
+  var fs = anns_turn_on_small_device()
   for n in 0..8 { fs.save("note {n}", "") }
   for n in [0, 7] { fs.remove("note {n}") }
   for name in ["one", "two"] { fs.plan_write(name, 1) }
@@ -169,7 +168,7 @@ test "planned files spare the slots that they'll get, when others are in use bet
 }
 
 test "cutting a file short doesn't end its plan" {
-  var fs = classroom()
+  var fs = anns_turn_on_small_device()
   fs.save("essay", writing("private ", 1000))
   fs.plan_write("essay", 500)
   fs.resize("essay", 700)
@@ -182,7 +181,7 @@ test "sign-out scrubs what was skipped for a write that never came" {
   var fs = after_removing_a_draft()
   fs.plan_write("final", 20 * block_size)
   expect fs.idle(99) == 0 and fs.sign_out() == 13
-  expect fs.device().bytes == classroom().device().bytes
+  expect fs.device().bytes == anns_turn_on_small_device().device().bytes
 }
 
 type Ending = canceled | saved_shorter | written | resized
@@ -205,15 +204,9 @@ test "a plan that has ended spares nothing" {
   expect fs.remnants() == Remnants {}
 }
 
-fn with_letter() -> FileSystem {
-  var fs = empty_class()
-  fs.sign_in("ann")
-  fs.save("letter", "Dear Maya, I miss you.")
-  fs
-}
-
 test "removing a file ends its plan, so idle time scrubs it" {
-  var fs = with_letter()
+  var fs = anns_turn()
+  fs.save("letter", letter)
   fs.plan_write("letter", 20)
   fs.remove("letter")
   expect fs.idle(99) == 3
@@ -221,18 +214,19 @@ test "removing a file ends its plan, so idle time scrubs it" {
 }
 
 test "a plan that's made after a remove stands, even if another remove is refused" {
-  var fs = with_letter()
+  var fs = anns_turn()
+  fs.save("letter", letter)
   fs.remove("letter")
   fs.plan_write("letter", 20)
   expect fs.remove("letter") fails :not_found
   expect fs.idle(99) == 0
-  writes = fs.device().writes
-  fs.save("letter", writing("x", 20))
-  expect fs.device().writes == writes + 4 and fs.sign_out() == 0
+  expect writes_for(edit fs, (edit it) => it.save("letter", writing("x", 20))) == 4
+  expect fs.sign_out() == 0
 }
 
 test "a plan stays with its name when the file is renamed, until it's canceled" {
-  var fs = with_letter()
+  var fs = anns_turn()
+  fs.save("letter", letter)
   fs.plan_write("letter", 20)
   fs.rename("letter", "note")
   fs.remove("note")
@@ -247,8 +241,7 @@ fn blocks_full_of(fs: FileSystem, letters: [Str]) -> List<Str> {
 }
 
 test "idle time scrubs from the lowest block up, or from the highest down beside a plan" {
-  var fs = empty_class()
-  fs.sign_in("ann")
+  var fs = anns_turn()
   letters: List<Str> = ["W", "X", "Y", "Z"]
   fs.save("draft", letters.map(it => it.repeat(block_size)).join(""))
   fs.remove("draft")
@@ -260,7 +253,7 @@ test "idle time scrubs from the lowest block up, or from the highest down beside
 }
 
 test "a plan has to be possible" {
-  var fs = classroom()
+  var fs = anns_turn_on_small_device()
   expect fs.plan_write("essay", 20 * block_size + 1) fails :no_space
   expect fs.plan_write("", 1) fails :bad_name
 }

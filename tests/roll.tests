@@ -1,8 +1,8 @@
 import ../leftovers { RollEntry }
-import ./helpers { empty_class, free_room, restarted, room, save_as, writing }
+import ./helpers { anns_turn, formatted, free_room, letter, restarted, room, save_as, writing }
 
 test "the roll adds up each learner's files" {
-  var fs = empty_class()
+  var fs = formatted()
   expect fs.roll().is_empty() and free_room(fs) == room(32, 16)
 
   save_as(edit fs, "bo", "sums", "")
@@ -16,18 +16,18 @@ test "the roll adds up each learner's files" {
 }
 
 test "the roll is in the order of the names' bytes" {
-  var fs = empty_class()
+  var fs = formatted()
   for learner in ["émile", "anna", "zed", "Zoë", "ann", "\0"] { save_as(edit fs, learner, "a", "") }
   expect fs.roll().map(entry => entry.learner) == ["\0", "Zoë", "ann", "anna", "zed", "émile"]
 }
 
 test "names that look the same are two learners, if their bytes differ" {
-  var fs = empty_class()
+  var fs = formatted()
   (composed, decomposed) = ("Jos\u{e9}", "Jose\u{301}")
   fs.give_share(composed, 1, 1)
   fs.sign_in(decomposed)
   expect free_room(fs) == room(29, 13)
-  fs.save("letter", "Dear Maya, I miss you.")
+  fs.save("letter", letter)
   fs.sign_out()
   expect fs.roll() == [
     RollEntry { learner: decomposed, share: none, used: room(1, 1) },
@@ -36,19 +36,18 @@ test "names that look the same are two learners, if their bytes differ" {
 
   expect fs.erase(composed) succeeds
   fs.sign_in(decomposed)
-  expect fs.read("letter") == "Dear Maya, I miss you.".bytes
+  expect fs.read("letter") == letter.bytes
 }
 
 test "a learner leaves the roll with their last file, even if it hasn't been scrubbed" {
-  var fs = empty_class()
-  fs.sign_in("ann")
+  var fs = anns_turn()
   fs.save("letter", "Dear Maya")
   fs.remove("letter")
   expect restarted(fs).roll().is_empty()
 }
 
 test "the roll can't be read during a turn" {
-  var fs = empty_class()
+  var fs = formatted()
   fs.sign_in("bo")
   expect fs.roll() fails :already_signed_in
 }

@@ -1,11 +1,11 @@
 import ../audit
 import ../device { block_size }
 import ../leftovers { FileSystem, Remnants }
-import ./helpers { classroom, empty_class, writing }
+import ./helpers { anns_turn_on_small_device, formatted, writing }
 
 // Leaves remnants of every kind, in 7 blocks.
 fn after_deleting() -> FileSystem {
-  var fs = classroom()
+  var fs = anns_turn_on_small_device()
   fs.save("homework", "2 + 2 = 4. I miss home.")
   fs.save("my appeal", writing("private ", 3 * block_size))
   fs.resize("homework", 10)
@@ -26,7 +26,7 @@ test "deleting leaves remnants of every kind, and they're all tracked" {
 }
 
 test "after sign-out, the device is as if the deleted writing had never been there" {
-  var fs = after_deleting(), innocent = classroom()
+  var fs = after_deleting(), innocent = anns_turn_on_small_device()
   innocent.save("homework", "2 + 2 = 4.")
   expect fs.sign_out() == 7
   expect fs.device().bytes == innocent.device().bytes and fs.remnants() == Remnants {}
@@ -34,7 +34,7 @@ test "after sign-out, the device is as if the deleted writing had never been the
 }
 
 test "sign-out doesn't move a kept file, so its place can show how large a deleted one was" {
-  var fs = empty_class()
+  var fs = formatted()
   (draft_size, start) = each((5000, 13_312), (9000, 17_408))
   fs.sign_in("ann")
   fs.save("draft", writing("x", draft_size))
@@ -56,7 +56,7 @@ test "idle time does as much as it's allowed, and sign-out does the rest" {
 }
 
 test "remnants that share a block share a write" {
-  var fs = classroom()
+  var fs = anns_turn_on_small_device()
   for n in 0..8 { fs.save("{n}", "") }
   for n in 0..8 { fs.remove("{n}") }
   expect fs.remnants() == Remnants { directory_slots: 8, file_records: 8 }
@@ -64,7 +64,7 @@ test "remnants that share a block share a write" {
 }
 
 test "new writing takes the place of remnants, so they need no scrubbing" {
-  var fs = classroom()
+  var fs = anns_turn_on_small_device()
   fs.save("draft", writing("private ", 5000))
   fs.remove("draft")
   fs.save("final", writing("public ", 4100))
@@ -73,7 +73,7 @@ test "new writing takes the place of remnants, so they need no scrubbing" {
 }
 
 test "saving a shorter text leaves nothing after it in its last block" {
-  var fs = classroom()
+  var fs = anns_turn_on_small_device()
   fs.save("essay", writing("private ", 1000))
   fs.save("essay", "short")
   expect fs.remnants() == Remnants {} and not fs.device().bytes.contains("private")

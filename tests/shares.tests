@@ -2,10 +2,12 @@ import codec
 import ../audit
 import ../device { Device, block_size }
 import ../leftovers { FileSystem, Problem, Remnants, RollEntry, max_learner_size }
-import ./helpers { empty_class, free_room, restarted, room, save_as, the_class, writing }
+import ./helpers {
+  anns_turn, formatted, formatted_with_shares, free_room, restarted, room, save_as, writing,
+}
 
 test "each share comes out of the common room, and so does the audit's room" {
-  var fs = empty_class()
+  var fs = formatted()
   fs.give_share("bo", 10, 3)
   expect free_room(fs) == room(20, 11)
   fs.give_share("ann", 12, 4)
@@ -13,7 +15,7 @@ test "each share comes out of the common room, and so does the audit's room" {
 }
 
 test "shares outlast a restart, and are neither files nor remnants" {
-  var fs = the_class()
+  var fs = formatted_with_shares()
   if each(false, true) { fs = restarted(fs) }
   expect fs.roll() == [
     RollEntry { learner: "ann", share: room(12, 4), used: room(0, 0) },
@@ -26,7 +28,7 @@ test "shares outlast a restart, and are neither files nor remnants" {
 }
 
 test "any name that can sign in can have a share, and no other" {
-  var fs = empty_class()
+  var fs = formatted()
   expect fs.give_share(each("", "L".repeat(max_learner_size + 1)), 99, 99) fails :bad_learner
   learner = each("\0", "Zoë ", "L".repeat(max_learner_size))
   fs.give_share(learner, 0, 0)
@@ -34,8 +36,7 @@ test "any name that can sign in can have a share, and no other" {
 }
 
 test "a deleted name is still a remnant once a share has taken its number" {
-  var fs = empty_class()
-  fs.sign_in("ann")
+  var fs = anns_turn()
   fs.save("letter", "")
   fs.remove("letter")
   fs = restarted(fs)
@@ -51,7 +52,7 @@ test "a deleted name is still a remnant once a share has taken its number" {
 }
 
 test "the teacher's calls are refused during a turn, before any other failure" {
-  var fs = the_class()
+  var fs = formatted_with_shares()
   fs.sign_in("bo")
   expect fs.roll() fails :already_signed_in
   expect fs.erase("nobody") fails :already_signed_in
@@ -59,7 +60,7 @@ test "the teacher's calls are refused during a turn, before any other failure" {
 }
 
 test "formatting ends every share, and scrubs its record" {
-  var fs = the_class()
+  var fs = formatted_with_shares()
   fs.sign_in("bo")
   fs.sign_out()
   fs = FileSystem.format(fs.device(), 16)
@@ -70,7 +71,7 @@ test "formatting ends every share, and scrubs its record" {
 }
 
 test "a learner can fill their share, and can't pass it" {
-  var fs = the_class()
+  var fs = formatted_with_shares()
   fs.sign_in("ann")
   fs.save("essay", writing("rivers ", 11_265))
   expect free_room(fs) == room(0, 3)
@@ -92,7 +93,7 @@ expect "{Problem.no_space_in_share}" == "your share doesn't have enough free blo
 expect "{Problem.too_many_files_in_share}" == "your share has no room for another file"
 
 test "a plan holds none of a share, and needs no free file" {
-  var fs = empty_class()
+  var fs = formatted()
   fs.give_share("ann", 2, 0)
   fs.sign_in("ann")
   for name in ["a", "b"] { fs.plan_write(name, 2 * block_size) }
@@ -109,7 +110,7 @@ fn fill(edit fs: FileSystem, learner: Str, blocks: Size, files: Size) {
 }
 
 test "a learner with no share can only fill the common room, and the audit still runs" {
-  var fs = the_class()
+  var fs = formatted_with_shares()
   fill(edit fs, "cy", 8, 6)
   fs.sign_in("cy")
   expect fs.append("large", "x") fails :no_space
@@ -130,7 +131,7 @@ expect "{Problem.no_space}" == "the device doesn't have enough free blocks"
 expect "{Problem.too_many_files}" == "the device has as many files as its max_files allows"
 
 test "a share can be changed, to no less than is used and no more than there's room for" {
-  var fs = the_class()
+  var fs = formatted_with_shares()
   save_as(edit fs, "ann", "essay", writing("rivers ", 2500))
   expect fs.give_share("ann", 2, 4) fails :share_too_small
   expect fs.give_share("ann", 3, 0) fails :share_too_small
@@ -146,7 +147,7 @@ test "a share can be changed, to no less than is used and no more than there's r
 }
 
 test "a share that's too large for a record is refused for lack of room" {
-  var fs = the_class()
+  var fs = formatted_with_shares()
   learner = each("ann", "cy")
   huge = each(1 << 32, 1 << 56)
   expect fs.give_share(learner, huge, 1) fails :no_room_for_share
@@ -157,7 +158,7 @@ test "a share that's too large for a record is refused for lack of room" {
 const old_seal = "4c4546545345414c00a000000000000088381f771fe084c2"
 
 test "a device that was stored before there were shares can be given them" {
-  var fs = empty_class()
+  var fs = formatted()
   save_as(edit fs, "ann", "novel", writing("a", 29_696))
   save_as(edit fs, "bo", "sums", writing("b", 2048))
   seal = codec.from_hex(old_seal) else panic("it's hexadecimal")
@@ -176,13 +177,13 @@ test "a device that was stored before there were shares can be given them" {
   expect fs.read("novel") == writing("a", 29_696)
 }
 
-// Where the class's records start. They're Bo's share, Ann's share, and then her file.
+// Where the records start. They're Bo's share, Ann's share, and then her file.
 const bos_share = 6 * block_size
 const anns_share = bos_share + 64
 
-// Mounts the class with some of its bytes changed, after Ann has saved a file of three blocks.
+// Mounts a device with shares after changing some bytes, once Ann has saved a file of three blocks.
 fn mount_changed(at: Size, bytes: [u8]) -> FileSystem {
-  var fs = the_class()
+  var fs = formatted_with_shares()
   save_as(edit fs, "ann", "essay", writing("rivers ", 2500))
   var image = copy fs.device().bytes
   image[at..at + bytes.size].copy_from(bytes)

@@ -3,36 +3,27 @@
 import crc
 import ../device { BadImageSize, DamagedCopy, Device, block_size, seal_size }
 import ../leftovers { FileSystem, Remnants }
-import ./helpers { zeros }
+import ./helpers { anns_turn, formatted, letter, save_as, zeros }
 
-const letter = "Dear Maya, I miss you."
 const sums = "7 x 8 = 56, 9 x 6 = 54"
-
-fn formatted() -> FileSystem { FileSystem.format(Device.new(30), 8) }
 
 // Returns what's stored when Ann has saved her letter, and then when Bo's sums have its block.
 fn two_copies() -> (List<u8>, List<u8>) {
-  var fs = formatted()
-  fs.sign_in("ann")
-  fs.save("letter", letter)
-  fs.sign_out()
+  var fs = formatted(blocks: 30, max_files: 8)
+  save_as(edit fs, "ann", "letter", letter)
   first = fs.device().sealed()
 
   fs.sign_in("ann")
   fs.remove("letter")
   fs.sign_out()
-  fs.sign_in("bo")
-  fs.save("sums", sums)
-  fs.sign_out()
+  save_as(edit fs, "bo", "sums", sums)
   (first, fs.device().sealed())
 }
 
 // Bo has his sums, and Ann has removed her letter and is still signed in.
 fn during_a_turn() -> FileSystem {
-  var fs = formatted()
-  fs.sign_in("bo")
-  fs.save("sums", sums)
-  fs.sign_out()
+  var fs = formatted(blocks: 30, max_files: 8)
+  save_as(edit fs, "bo", "sums", sums)
   fs.sign_in("ann")
   fs.save("letter", letter)
   fs.remove("letter")
@@ -93,7 +84,7 @@ test "the start of one copy and the rest of another are refused, wherever they'r
 
 test "a join is refused even if all that differs is a file that ends with its own CRC" {
   copies = [letter, sums].map(text => {
-    var fs = formatted()
+    var fs = formatted(blocks: 30, max_files: 8)
     fs.sign_in("ann")
     fs.save("checked", concat([text, crc.crc64(0, text).le_bytes()]))
     fs.device().sealed()
@@ -144,12 +135,11 @@ test "a raw image still loads and mounts, and a sealed copy isn't one" {
 }
 
 test "a copy that's made after sign-out has no trace of a removed file" {
-  var fs = formatted()
-  fs.sign_in("ann")
+  var fs = anns_turn(blocks: 30, max_files: 8)
   fs.save("letter", letter)
   fs.remove("letter")
   fs.sign_out()
-  expect fs.device().sealed() == formatted().device().sealed()
+  expect fs.device().sealed() == formatted(blocks: 30, max_files: 8).device().sealed()
 }
 
 // People keep copies for a long time. This hash is XXH64's published one, of no bytes.

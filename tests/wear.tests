@@ -3,22 +3,10 @@
 import ../audit
 import ../device { block_size }
 import ../leftovers { FileSystem, Problem, Remnants }
-import ./helpers { empty_class, restarted, writing, zeros }
-
-fn writes_for(edit fs: FileSystem, call: fn(edit FileSystem) fails Problem) -> Int {
-  before = fs.device().writes
-  call(edit fs)
-  fs.device().writes - before
-}
+import ./helpers { anns_turn, formatted, restarted, writes_for, writing, zeros }
 
 fn writes_to_save(edit fs: FileSystem, name: Str, bytes: [u8]) -> Int {
   writes_for(edit fs, (edit it) => it.save(name, bytes))
-}
-
-fn anns_turn() -> FileSystem {
-  var fs = empty_class()
-  fs.sign_in("ann")
-  fs
 }
 
 fn essay() -> List<u8> { writing("a", 20_000) }
@@ -91,7 +79,7 @@ test "a save that only cuts text off leaves it for scrubbing" {
 }
 
 test "zeros take room in a share, though they aren't written" {
-  var fs = empty_class()
+  var fs = formatted()
   fs.give_share("bo", blocks: 3, files: 1)
   fs.sign_in("bo")
   expect writes_to_save(edit fs, "blank", zeros(3072)) == 4 and fs.free_blocks() == 0
@@ -184,7 +172,7 @@ test "it isn't if they stop short of the remnants, which are scrubbed later" {
 
 // Bo removed a file of this many blocks and never signed out. Each of them starts with zeros.
 fn after_bo_left(blocks: Size) -> FileSystem {
-  var fs = empty_class()
+  var fs = formatted()
   fs.sign_in("bo")
   fs.save("letter", writing("\0\0secret", blocks * block_size))
   fs.remove("letter")
