@@ -1,6 +1,6 @@
 import ../audit
 import ../device { Device, block_size }
-import ../leftovers { FileSystem, Problem, Remnants, RollEntry }
+import ../leftovers { FileSystem, Remnants, RollEntry }
 import ./helpers {
   differing_blocks, formatted, formatted_with_shares, free_room, letter, restarted, room, save_as,
   writing,
@@ -115,5 +115,3 @@ test "nobody can be erased during a turn" {
 
   expect fs.erase(each("ann", "nobody")) fails :already_signed_in
 }
-
-expect "{Problem.not_on_roll}" == "there's no learner with that name on the roll"

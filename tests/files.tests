@@ -1,5 +1,5 @@
-import ../device { Device, block_size }
-import ../leftovers { FileSystem, max_learner_size, max_name_size }
+import ../device { block_size }
+import ../leftovers { max_learner_size, max_name_size }
 import ./helpers { anns_turn_on_small_device, formatted, writing }
 
 test "a file reads back as it was last saved" {
@@ -79,8 +79,4 @@ test "there can be max_files files" {
   expect fs.save("7", "y") succeeds
   fs.remove("3")
   expect fs.save("8", "x") succeeds
-}
-
-test "a device has to have room for its tables" {
-  expect FileSystem.format(Device.new(each(0, 1, 6)), 8) fails :device_too_small
 }

@@ -18,3 +18,9 @@ test "a refused name or share says what's wrong with it" {
   expect message_of(() => fs.give_share("ann", 0, 1))
     == "that share is less than the learner already uses"
 }
+
+expect "{Problem.no_space_in_share}" == "your share doesn't have enough free blocks"
+expect "{Problem.too_many_files_in_share}" == "your share has no room for another file"
+expect "{Problem.no_space}" == "the device doesn't have enough free blocks"
+expect "{Problem.too_many_files}" == "the device has as many files as its max_files allows"
+expect "{Problem.not_on_roll}" == "there's no learner with that name on the roll"

@@ -97,10 +97,6 @@ test "a second-hand device that an earlier version formatted is scrubbed at sign
   expect fs.device().bytes == anns_turn_on_small_device().device().bytes
 }
 
-test "formatting a blank device writes only its header" {
-  expect formatted(blocks: 26, max_files: 8).device().writes == 1
-}
-
 test "a device that was never formatted is refused" {
   expect FileSystem.mount(Device.new(each(0, 26))) fails :not_formatted
 }

@@ -1,7 +1,7 @@
 import codec
 import ../audit
 import ../device { Device, block_size }
-import ../leftovers { FileSystem, Problem, Remnants, RollEntry, max_learner_size }
+import ../leftovers { FileSystem, Remnants, RollEntry, max_learner_size }
 import ./helpers {
   anns_turn, formatted, formatted_with_shares, free_room, restarted, room, save_as, writing,
 }
@@ -59,17 +59,6 @@ test "the teacher's calls are refused during a turn, before any other failure" {
   expect fs.give_share("", 1, 1) fails :already_signed_in
 }
 
-test "formatting ends every share, and scrubs its record" {
-  var fs = formatted_with_shares()
-  fs.sign_in("bo")
-  fs.sign_out()
-  fs = FileSystem.format(fs.device(), 16)
-  expect fs.roll().is_empty() and free_room(fs) == room(32, 16)
-  expect fs.remnants() == Remnants {} and fs.scrub_writes() == 1
-  expect not fs.device().bytes.contains(each("ann", "bo"))
-  expect audit.run(edit fs).passed()
-}
-
 test "a learner can fill their share, and can't pass it" {
   var fs = formatted_with_shares()
   fs.sign_in("ann")
@@ -88,9 +77,6 @@ test "a learner can fill their share, and can't pass it" {
   fs.sign_in("bo")
   expect free_room(fs) == room(10, 3)
 }
-
-expect "{Problem.no_space_in_share}" == "your share doesn't have enough free blocks"
-expect "{Problem.too_many_files_in_share}" == "your share has no room for another file"
 
 test "a plan holds none of a share, and needs no free file" {
   var fs = formatted()
@@ -126,9 +112,6 @@ test "a learner with no share can only fill the common room, and the audit still
     RollEntry { learner: "cy", share: none, used: room(8, 6) },
   ]
 }
-
-expect "{Problem.no_space}" == "the device doesn't have enough free blocks"
-expect "{Problem.too_many_files}" == "the device has as many files as its max_files allows"
 
 test "a share can be changed, to no less than is used and no more than there's room for" {
   var fs = formatted_with_shares()

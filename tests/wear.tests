@@ -97,7 +97,7 @@ test "a save that writes nothing ends a plan" {
   expect fs.idle(99) == 4 and fs.remnants() == Remnants {}
 }
 
-test "so does a write that changes nothing, if it gets that far" {
+test "a write that changes nothing ends a plan, if it gets as far as was planned" {
   var fs = with_essay()
   fs.resize("essay", 19_500)
   fs.plan_write("essay", 19_500)
@@ -161,7 +161,7 @@ test "a block is wiped if the zeros that it gains lie over remnants" {
   expect stored(fs, "diary") == "dear\0\0\0\0".bytes and fs.remnants() == Remnants {}
 }
 
-test "it isn't if they stop short of the remnants, which are scrubbed later" {
+test "a block isn't wiped if the zeros that it gains stop short of its remnants" {
   var fs = anns_turn()
   fs.save("diary", "dear\0\0\0secret")
   fs.resize("diary", 4)
