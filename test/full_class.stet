@@ -4,15 +4,10 @@
 import leftovers { FileSystem, Room }
 import leftovers/audit
 import leftovers/device { Device, block_size }
+import ./checking { check }
 
 const learner_count = 2000
 const share = Room { blocks: 60, files: 4 }
-
-data Broken { rule: Text }
-
-fn check(holds: Bool, rule: Str) {
-  if not holds { fail Broken { rule } }
-}
 
 fn formatted() -> FileSystem { FileSystem.format(Device.new(1 << 17), max_files: 12_000) }
 

@@ -4,14 +4,9 @@
 import leftovers { FileSystem, Remnants }
 import leftovers/audit
 import leftovers/device { Device, block_size }
+import ./checking { check }
 
 const file_count = 20_000
-
-data Broken { rule: Text }
-
-fn check(holds: Bool, rule: Str) {
-  if not holds { fail Broken { rule } }
-}
 
 fn main() {
   var fs = FileSystem.format(Device.new(1 << 17), max_files: file_count + 1)
