@@ -24,12 +24,7 @@ type Task = give_share(Learner, u8, u8) | erase(Learner)
 fn small_share(blocks: u8, files: u8) -> Room { Room { blocks: blocks % 12, files: files % 4 } }
 
 // What an editor does to a file's text before it saves it again.
-type Revision =
-  | untouched
-  | letter_at(Length)
-  | zero_at(Length)
-  | sized(Length)
-  | zeros_added(Length)
+type Revision = untouched | byte_at(Length) | zero_at(Length) | sized(Length) | zeros_added(Length)
 
 type Step =
   | save(Name, Length)
@@ -42,8 +37,10 @@ type Step =
   | plan(Name, Length)
   | planned_save(Name, Length)
   | idle(u8)
+  // The rest end the turn. These two say whose turn is next.
   | sign_out(Learner)
   | pull_plug(Learner)
+  // The teacher does a task, and then the same learner has another turn.
   | after_sign_out(Task)
   | after_restart(Task)
 
@@ -58,6 +55,10 @@ fn writing_of(learner: Learner, step_number: Int, size: Size) -> List<u8> {
     if step_number % 4 == 3 and at >= size / 2 { 0 } else { u8(base + (step_number + at) % 85) }
   })
 }
+
+// The room that the audit needs, and that's kept for it while anyone has a share.
+const audit_blocks = 2
+const audit_files = 1
 
 type Model {
   capacity: Int,
@@ -76,7 +77,7 @@ fn Model.revised(self, name: Name, revision: Revision, number: Int) -> List<u8> 
   var text = @get(name)
   match revision {
     :untouched => {}
-    :letter_at(at) | :zero_at(at) => {
+    :byte_at(at) | :zero_at(at) => {
       text.grow_to(at.bytes() + 1, 0)
       text[at.bytes()] = if revision is :zero_at(_) {
         0
@@ -105,7 +106,7 @@ fn Balance.less(self, blocks: Int, files: Int) -> Balance {
 
 fn Model.common_room(self) -> Balance {
   var left = Balance { blocks: @capacity, files: @max_files }
-  if not @shares.is_empty() { left = left.less(2, 1) }
+  if not @shares.is_empty() { left = left.less(audit_blocks, audit_files) }
   for learner in Learner.all {
     left = if @shares.get(learner) is some(share) {
       left.less(share.blocks, share.files + 1)
@@ -149,7 +150,7 @@ fn Model.put(edit self, name: Name, take bytes: List<u8>) {
   @files[(@learner, name)] = bytes
 }
 
-fn Model.take_step(edit self, step: Step, number: Int) {
+fn Model.make_call(edit self, step: Step, number: Int) {
   match step {
     :save(name, size) => @put(name, writing_of(@learner, number, size.bytes()))
     :save_again(name, revision) => @put(name, @revised(name, revision, number))
@@ -176,12 +177,17 @@ fn Model.take_step(edit self, step: Step, number: Int) {
     :remove(name) => _ = @files.swap_remove((@learner, name)) else fail Problem.not_found
     :plan(name, size) => @check_space(name, size.bytes())
     :planned_save(name, size) => @put(name, writing_of(@learner, number, size.bytes()))
-    :idle(_) | :after_sign_out(_) | :after_restart(_) => {}
-    :sign_out(next) | :pull_plug(next) => @learner = next
+    :idle(_) => {}
+    else => panic("a step that ends the turn isn't a learner's call")
   }
 }
 
-// Keeps the plans up to date with a step that wasn't refused. `before` is the model before it.
+fn Model.start_turn(edit self, learner: Learner) {
+  @learner = learner
+  @plans.clear()
+}
+
+// Keeps the plans up to date with a call that wasn't refused. `before` is the model before it.
 fn Model.update_plans(edit self, step: Step, before: Model) {
   match step {
     :plan(name, size) if size.bytes() > 0 => @plans[name] = size.bytes()
@@ -190,7 +196,6 @@ fn Model.update_plans(edit self, step: Step, before: Model) {
     :write(name, at, size) if size.bytes() > 0 => @reach(name, at.bytes() + size.bytes())
     :append(name, size) if size.bytes() > 0 => @reach(name, @get(name).size)
     :resize(name, size) if size.bytes() >= before.get(name).size => @reach(name, size.bytes())
-    :sign_out(_) | :pull_plug(_) | :after_sign_out(_) | :after_restart(_) => @plans.clear()
     else => {}
   }
 }
@@ -233,7 +238,7 @@ fn do_task(edit fs: FileSystem, task: Task) {
   }
 }
 
-// Does the task on both, and then gives the learner another turn.
+// Does the teacher's task on both, between turns.
 fn compare_task(edit fs: FileSystem, edit model: Model, task: Task) {
   before = copy fs.device()
   has_remnants = not sweep(fs).is_empty()
@@ -248,14 +253,13 @@ fn compare_task(edit fs: FileSystem, edit model: Model, task: Task) {
 
   expect fs.roll() == model.roll() and free_balance(fs) == model.common_room()
   check_audit(fs, model)
-  fs.sign_in(model.learner.name)
 }
 
 fn free_balance(fs: FileSystem) -> Balance {
   Balance { blocks: fs.free_blocks(), files: fs.free_files() }
 }
 
-fn take_step(edit fs: FileSystem, model: Model, step: Step, number: Int) {
+fn make_call(edit fs: FileSystem, model: Model, step: Step, number: Int) {
   learner = model.learner
   match step {
     :save(name, size) => fs.save(name.name, writing_of(learner, number, size.bytes()))
@@ -280,22 +284,7 @@ fn take_step(edit fs: FileSystem, model: Model, step: Step, number: Int) {
       expect made <= allowed % 8 and fs.device().writes == writes + made
       expect dirty_blocks(fs) == dirty - made
     }
-    :sign_out(next) => {
-      sign_out_and_check(edit fs, model)
-      fs.sign_in(next.name)
-    }
-    :pull_plug(next) => {
-      tracked = fs.remnants()
-      loaded = Device.from_sealed(fs.device().sealed()) catch _ { panic("the copy is whole") }
-      expect loaded.bytes == fs.device().bytes
-      fs = FileSystem.mount(loaded) catch _ { panic("the device can't be mounted") }
-      expect fs.remnants() == tracked
-      check_audit(fs, model)
-      fs.sign_in(next.name)
-    }
-    // These just end the turn, and `compare_step` goes on to the task.
-    :after_sign_out(_) => sign_out_and_check(edit fs, model)
-    :after_restart(_) => fs = restarted(fs) catch _ { panic("the device can't be mounted") }
+    else => panic("a step that ends the turn isn't a learner's call")
   }
 }
 
@@ -334,7 +323,7 @@ fn check_audit(take fs: FileSystem, model: Model) {
   var expected = copy fs
   if model.shares.is_empty() and model.files.size == model.max_files {
     expect audit.run(edit fs) fails Problem.too_many_files
-  } else if model.shares.is_empty() and model.common_room().blocks < 2 {
+  } else if model.shares.is_empty() and model.common_room().blocks < audit_blocks {
     expect audit.run(edit fs) fails Problem.no_space
   } else {
     before = copy fs
@@ -362,6 +351,12 @@ fn sign_out_and_check(edit fs: FileSystem, model: Model) {
   writes = fs.device().writes
   expect fs.sign_out() == dirty and fs.device().writes == writes + dirty
   check_scrubbed(fs, model)
+}
+
+fn restart_and_check(edit fs: FileSystem) {
+  loaded = restarted(fs)
+  expect loaded.device().bytes == fs.device().bytes and loaded.remnants() == fs.remnants()
+  fs = loaded
 }
 
 fn check_scrubbed(fs: FileSystem, model: Model) {
@@ -469,11 +464,12 @@ fn check_writes(before: FileSystem, fs: FileSystem, was: List<u8>?, model: Model
   expect fs.device().writes == before.device().writes + changed + wiped + entries + link_blocks.size
 }
 
-fn compare_step(edit fs: FileSystem, edit model: Model, step: Step, number: Int) {
+// Makes one of the learner's calls on both.
+fn compare_call(edit fs: FileSystem, edit model: Model, step: Step, number: Int) {
   before = copy fs
   model_before = copy model
-  refused = refusal(() => take_step(edit fs, model, step, number))
-  expect refused == refusal(() => model.take_step(step, number))
+  refused = refusal(() => make_call(edit fs, model, step, number))
+  expect refused == refusal(() => model.make_call(step, number))
   if refused is not none {
     expect fs.device().writes == before.device().writes
   } else {
@@ -482,9 +478,36 @@ fn compare_step(edit fs: FileSystem, edit model: Model, step: Step, number: Int)
       check_writes(before, fs, model_before.files.get((model.learner, name)), model, name)
     }
   }
+}
 
-  if step is :after_sign_out(task) | :after_restart(task) {
-    compare_task(edit fs, edit model, task)
+fn start_turn(edit fs: FileSystem, edit model: Model, learner: Learner) {
+  fs.sign_in(learner.name)
+  model.start_turn(learner)
+}
+
+fn compare_step(edit fs: FileSystem, edit model: Model, step: Step, number: Int) {
+  learner = model.learner
+  match step {
+    :sign_out(next) => {
+      sign_out_and_check(edit fs, model)
+      start_turn(edit fs, edit model, next)
+    }
+    :pull_plug(next) => {
+      restart_and_check(edit fs)
+      check_audit(fs, model)
+      start_turn(edit fs, edit model, next)
+    }
+    :after_sign_out(task) => {
+      sign_out_and_check(edit fs, model)
+      compare_task(edit fs, edit model, task)
+      start_turn(edit fs, edit model, learner)
+    }
+    :after_restart(task) => {
+      restart_and_check(edit fs)
+      compare_task(edit fs, edit model, task)
+      start_turn(edit fs, edit model, learner)
+    }
+    else => compare_call(edit fs, edit model, step, number)
   }
 }
 
@@ -555,7 +578,7 @@ fn lesson_with_an_editor(seed: u32) -> List<Step> {
     length = random_length(edit rng)
     revision: Revision = match rng.below(5) {
       0 => :untouched
-      1 => :letter_at(length)
+      1 => :byte_at(length)
       2 => :zero_at(length)
       3 => :sized(length)
       else => :zeros_added(length)
