@@ -28,7 +28,6 @@
 ## Other rules
 
 ### Names and files
-- Names of learners and files are compared byte for byte, so "Ann" and "ann" are two learners.
 - A name can have any character, and "/" means nothing special.
 - `list` and `roll` give names in the order of their bytes.
 - `rename` never replaces another file.
