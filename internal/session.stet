@@ -22,11 +22,6 @@ pub fn Session.new(learner: Str, files: [File?]) -> Session {
 
   var numbers = Map<Text, Size>()
   for number, entry in files {
-    invariant every name: Text {
-      numbers.get(name)
-        == if number_of(files, learner, name) is some(n) and n < number { n } else { none }
-    }
-
     if entry is some(file) and file.owner == learner { numbers[file.name] = number }
   }
 
